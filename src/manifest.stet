@@ -1,0 +1,88 @@
+// A manifest lists a file's chunks. It holds none of their bytes, so a file of any size can be
+// described first, and only the chunks that the server lacks are read again.
+import arrays
+import codec
+import io
+import json { Json }
+import sha256
+import system
+import ./chunker { Average }
+
+// The SHA-256 hash that names a chunk. It's written in hex.
+pub data Hash { digest: [u8; 32] }
+
+pub Hash is Shown, FromText {
+  fn text(self) -> Text { codec.hex(@digest) }
+
+  fn read(text: Str) -> Hash? {
+    bytes = try codec.from_hex(text)
+    if bytes.size != 32 { return none }
+    Hash { digest: arrays.filled_by(index => bytes[index]) }
+  }
+}
+
+pub fn Hash.of(bytes: [u8]) -> Hash { Hash { digest: sha256.sha256(bytes) } }
+
+pub data Chunk { hash: Hash, offset: Size, size: Size }
+pub data Manifest { path: Text, size: Size, chunks: List<Chunk> }
+pub Manifest is Json
+
+// The chunks follow one another, with no gap or overlap, from the start of the file to `end`.
+spec fn covers(chunks: [Chunk], end: Int) -> Bool {
+  end == start_of(chunks, chunks.size)
+    and every index, chunk in chunks { chunk.offset == start_of(chunks, index) }
+}
+
+spec fn start_of(chunks: [Chunk], index: Int) -> Int {
+  if chunks.get(index - 1) is some(previous) { previous.offset + previous.size } else { 0 }
+}
+
+// Reads the whole file, and returns its manifest.
+pub fn describe(file: io.File, path: Str, average: Average) -> Manifest fails io.Error {
+  claim never uses files except [files.read]
+  claim if succeeds { result.path == path and covers(result.chunks, result.size) }
+
+  // The chunks reach the end of the file, and each is named by the hash of its part.
+  claim every contents: List<u8> {
+    if succeeds and io.holds(file.name, contents) {
+      result.size == contents.size
+        and every chunk in result.chunks { is_piece_of(chunk, contents, average) }
+    }
+  }
+
+  var input = file.reader(), chunks = List<Chunk>()
+  while input.fill(chunker.max_size(average)) > 0 {
+    invariant input.name == file.name and input.end == system.no_limit
+    invariant covers(chunks, input.position())
+    invariant every contents: List<u8> {
+      if io.holds(file.name, contents) {
+        input.position() <= contents.size
+          and every chunk in chunks { is_piece_of(chunk, contents, average) }
+      }
+    }
+
+    size = chunker.first_chunk_size(input.buffered(), average)
+    chunks.push(Chunk { hash: Hash.of(input.buffered()[..size]), offset: input.position(), size })
+    input.skip(size)
+  }
+
+  Manifest { path, size: input.position(), chunks }
+}
+
+// The chunk names the bytes at its place, and its size is within the limits.
+spec fn is_piece_of(chunk: Chunk, contents: [u8], average: Average) -> Bool {
+  end = chunk.offset + chunk.size
+  end <= contents.size
+    and chunk.hash == Hash.of(contents[chunk.offset..end])
+    and 0 < chunk.size <= average * 4
+    and (chunk.size >= average / 4 or end == contents.size)
+}
+
+// Reads a chunk's bytes again. Fails with `changed` if the file no longer has them there.
+pub fn Chunk.read_from(self, file: io.File) -> List<u8> fails io.Error {
+  claim if succeeds { Hash.of(result) == @hash }
+
+  bytes = file.read_exact(@offset, @size) else fail file.error(:changed)
+  if Hash.of(bytes) != @hash { fail file.error(:changed) }
+  bytes
+}
