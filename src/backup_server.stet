@@ -1,0 +1,109 @@
+// The three calls to the backup server. Each is tried once, since what's worth sending again
+// depends on what the server has by then.
+import json { Json }
+import multipart
+import rate_limit
+import streams
+import web
+import ./manifest { Hash, Manifest }
+
+pub data Upload { hash: Hash, bytes: List<u8> }
+
+pub port Server {
+  find_held(hashes: [Hash]) within forever -> held(List<Hash>) | failed(Failure)
+  upload(batch: [Upload]) within forever -> stored(List<Hash>) | failed(Failure)
+  post_manifest(manifest: Manifest) within forever -> saved | failed(Failure)
+}
+
+pub type Failure =
+  | busy               // The server did nothing, and asked for a wait.
+  | interrupted(Text)  // The call may or may not have been carried out, and may work next time.
+  | rejected(status: u16)
+  | unusable(Text)  // No call can work, as when the server's certificate isn't trusted.
+
+pub fn Failure.reason(self) -> Text {
+  match self {
+    :busy => "the server is too busy"
+    :interrupted(reason) | :unusable(reason) => reason
+    :rejected(status) => "the server responded with status {status}"
+  }
+}
+
+// Requests in a minute.
+pub type Rate = Int where 1 <= it <= 60_000
+
+pub fn request_interval(rate: Rate) -> Duration { 1us * 60_000_000.ceil_div(rate) }
+
+// How long the link may make no progress. A call that keeps moving can take any time.
+const stall_limit = 2m
+
+pub type HttpServer { api: web.Client }
+
+pub fn HttpServer.new(url: Url, auth: web.Auth?, rate: Rate) -> HttpServer {
+  // Requests are spaced evenly, so that they also fit a server that counts them by the second.
+  max_rate = rate_limit.WindowLimit { n: 1, per: request_interval(rate) }
+  HttpServer { api: web.Client { site: web.site(url), auth, timeout: stall_limit, max_rate } }
+}
+
+data Query is Json { hashes: List<Hash> }
+data Held is Json { held: List<Hash> }
+data Stored is Json { stored: List<Hash> }
+data Saved is Json { saved: Text }
+
+pub HttpServer is Server {
+  fn find_held(self, hashes: [Hash]) -> Server.find_held {
+    query = json.encode(Query { hashes: copy hashes })
+    reply = @post<Held>("/chunks/query", "application/json", query) catch e { return :failed(e) }
+    :held(reply.held)
+  }
+
+  fn upload(self, batch: [Upload]) -> Server.upload {
+    names = batch.map(upload => "{upload.hash}")
+    var parts = List<multipart.Part>()
+    for index, upload in batch {
+      parts.push(:file("chunk", names[index], "application/octet-stream", upload.bytes))
+    }
+
+    form = multipart.encode(parts) catch _ { panic("a hash in hex is a valid file name") }
+    reply = @post<Stored>("/chunks", form.content_type, form.body) catch e { return :failed(e) }
+    :stored(reply.stored)
+  }
+
+  fn post_manifest(self, manifest: Manifest) -> Server.post_manifest {
+    body = json.encode(manifest)
+    reply = @post<Saved>("/manifests", "application/json", body) catch e { return :failed(e) }
+
+    // A 200 isn't enough, since a hotel's sign-in page sends that too.
+    if reply.saved != manifest.path {
+      return :failed(:interrupted("the server named another file"))
+    }
+
+    :saved
+  }
+}
+
+// This uses `upload` for every call, because `send` would limit the time for the whole body.
+fn HttpServer.post<T: Json + Owned>(self, path: Url, content_type: Str, body: [u8]) -> T {
+  request = web.Request { method: "POST", headers: [("content-type", content_type)] }
+  sent = @api.upload(path, request, body.size, (edit at) => streams.next_from(body, edit at))
+  :response(response) = sent else fail failure_without_response(sent)
+  if not response.ok() { fail failure_for_status(response.status) }
+
+  response.parse_json<T>() catch _ { fail Failure.interrupted("the server's reply can't be read") }
+}
+
+fn failure_without_response(sent: web.SendResult) -> Failure {
+  match sent {
+    :not_sent(cause) if cause.is_lasting() => :unusable(sent.describe())
+    :invalid(_) => :unusable(sent.describe())
+    else => :interrupted(sent.describe())
+  }
+}
+
+fn failure_for_status(status: u16) -> Failure {
+  match status {
+    429 => :busy
+    408 | 500..=599 => :interrupted(Failure.rejected(status).reason())
+    else => :rejected(status)
+  }
+}

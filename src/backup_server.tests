@@ -1,0 +1,44 @@
+with Http = web.FakeHttp {}
+
+fn new_server() -> HttpServer { HttpServer.new("https://backup.example/ann", none, 600) }
+
+test "a query lists hashes, and the reply says which are held" {
+  (a, b) = (Hash.of("a"), Hash.of("b"))
+  Http.replies = [web.reply(200, "\{\"held\": [\"{b}\"]}")]
+  with Server = new_server() { expect Server.find_held([a, b]) == :held([b]) }
+
+  expect Http.sent[0].url == "https://backup.example/ann/chunks/query"
+  expect Http.sent[0].body == "\{\"hashes\":[\"{a}\",\"{b}\"]}".bytes
+}
+
+test "a batch is a form with a file for each chunk, named by its hash" {
+  contents: List<List<u8>> = [[0, 255, '\r', '\n', '-', '-'], [7]]
+  batch = contents.map(bytes => Upload { hash: Hash.of(bytes), bytes })
+  Http.replies = [web.reply(200, "\{\"stored\": [\"{batch[0].hash}\"]}")]
+  with Server = new_server() { expect Server.upload(batch) == :stored([batch[0].hash]) }
+
+  form = multipart.read_with_files(Http.sent[0].header("content-type"), Http.sent[0].body)
+  expect form.files.map(file => file.content) == contents
+  expect form.files.all(file => file.header.client_file_name == "{Hash.of(file.content)}")
+}
+
+fn post_empty_file(reply: web.SendResult) -> Server.post_manifest {
+  Http.replies = [reply]
+  with Server = new_server() {
+    Server.post_manifest(Manifest { path: "a", size: 0, chunks: [] })
+  }
+}
+
+test "a manifest is saved only if the server says so" {
+  expect post_empty_file(web.reply(201, `{"saved": "a"}`)) == :saved
+  expect post_empty_file(web.reply(200, each("<html>Sign in</html>", "\{}", `{"saved": "b"}`)))
+    is :failed(:interrupted(_))
+}
+
+test "failures that may pass are told from those that won't" {
+  expect post_empty_file(web.reply(429)) is :failed(:busy)
+  expect post_empty_file(web.reply(each(408, 500, 503))) is :failed(:interrupted(_))
+  expect post_empty_file(each(:timed_out, :not_sent(:peer_closed))) is :failed(:interrupted(_))
+  expect post_empty_file(web.reply(each(302, 401, 409))) is :failed(:rejected(_))
+  expect post_empty_file(:not_sent(:tls_mismatch)) is :failed(:unusable(_))
+}
