@@ -1,0 +1,111 @@
+import system { FakeDisk }
+import ./sample_data { noise }
+
+// This takes any manifest, so that it's the tests that notice one that comes too early.
+shared type FakeServer {
+  chunks: Map<Hash, List<u8>> = Map(),
+  manifests: Map<Text, Manifest> = Map(),
+}
+
+FakeServer is Server {
+  fn find_held(self, hashes: [Hash]) -> Server.find_held {
+    :held(hashes.filter(hash => @chunks.has(hash)))
+  }
+
+  fn upload(edit self, batch: [Upload]) -> Server.upload {
+    for upload in batch { @chunks[upload.hash] = upload.bytes }
+    :stored(batch.map(upload => upload.hash))
+  }
+
+  fn post_manifest(edit self, posted: Manifest) -> Server.post_manifest {
+    @manifests[posted.path] = posted
+    :saved
+  }
+}
+
+with Server = FakeServer {}, Fs, Disk, FileInfo, FileControl = FakeDisk.new()
+
+fn described(contents: [u8]) -> Manifest {
+  io.save("file", contents)
+  manifest.describe(io.open("file"), "file", 256)
+}
+
+// Backs up the file as a new run would.
+fn run(listed: Manifest) {
+  var uploader = Uploader.new(journal.open("journal"))
+  uploader.back_up(io.open("file"), listed)
+}
+
+fn restored() -> List<u8> {
+  Server.manifests["file"].chunks.flat_map(chunk => Server.chunks[chunk.hash])
+}
+
+fn was_confirmed(hash: Hash) -> Bool {
+  (any Server.find_held returned :held(held) { held.has(hash) })
+    or (any Server.upload returned :stored(stored) { stored.has(hash) })
+}
+
+fn expect_calls_in_order() {
+  expect before Server.post_manifest(posted) {
+    posted.chunks.all(chunk => was_confirmed(chunk.hash))
+  }
+
+  expect before Server.upload(batch) { batch.all(upload => not was_confirmed(upload.hash)) }
+}
+
+test "a manifest is posted after its chunks, and gives back the file" {
+  contents = noise(1, each(0, 1, 5000, 80_000))
+  run(described(contents))
+
+  expect restored() == contents
+  expect Server.upload.calls.all(call => 1 <= call.args.batch.size <= 16)
+  expect Server.find_held.calls.all(call => 1 <= call.args.hashes.size <= 256)
+  expect_calls_in_order()
+}
+
+test "a chunk that's repeated is sent once" {
+  run(described(List.filled(10 * 1024, u8(0))))
+  expect Server.upload.calls.map(call => call.args.batch.size) == [1]
+  expect restored() == List.filled(10 * 1024, u8(0))
+}
+
+test "the server isn't even asked about what the journal has" {
+  listed = described(noise(1, 1000))
+  run(listed)
+  run(listed)
+  expect Server.find_held.calls.size == 1 and Server.upload.calls.size == 1
+}
+
+test "without its journal, a run learns what the server has" {
+  listed = described(noise(1, 1000))
+  run(listed)
+  io.remove("journal")
+  run(listed)
+  expect Server.upload.calls.size == 1
+  expect journal.open("journal").confirmed == Set.of(Server.chunks.keys())
+}
+
+test "a reply confirms only what was asked about" {
+  stray = Hash.of("stray")
+  Server.find_held.answer_next(:held([stray]))
+  Server.upload.answer_next(:stored([Hash.of("abc"), stray]))
+  run(described("abc"))
+  expect journal.open("journal").confirmed == Set.of([Hash.of("abc")])
+}
+
+test "a file that changes under the run gets no manifest" {
+  listed = described("abc")
+  io.save("file", "abd")
+  expect run(listed) fails Problem.file_unreadable(_)
+  expect Server.upload never called and Server.post_manifest never called
+}
+
+test "whatever fails, the calls are in order and the next run finishes" {
+  contents = noise(1, 6000)
+  listed = described(contents)
+  simulate(() => run(listed) catch _ {})
+  run(listed)
+
+  expect restored() == contents
+  expect_calls_in_order()
+}
