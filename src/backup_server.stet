@@ -21,6 +21,8 @@ pub type Failure =
   | rejected(status: u16)
   | unusable(Text)  // No call can work, as when the server's certificate isn't trusted.
 
+pub fn Failure.is_temporary(self) -> Bool { self is :busy | :interrupted(_) }
+
 pub fn Failure.reason(self) -> Text {
   match self {
     :busy => "the server is too busy"

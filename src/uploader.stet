@@ -1,4 +1,5 @@
 // Gets one file at a time onto the server: first the chunks that it lacks, and then the manifest.
+import backoff { Backoff }
 import io
 import ./backup_server { Failure, Server, Upload }
 import ./journal { Journal }
@@ -7,19 +8,25 @@ import ./manifest { Chunk, Hash, Manifest }
 const max_query_size = 256
 const max_batch_size = 16
 
+// A run gives up after this many failed calls with no progress between them.
+const max_attempts = 10
+
+// Chunks in one upload.
+type BatchSize = Int where 1 <= it <= max_batch_size
+
 pub type Problem =
   | file_unreadable(io.Error)
   | journal_unwritable(io.Error)
   | chunks_failed(Failure)
   | manifest_failed(Failure)
 
-pub unique type Uploader { journal: Journal }
+pub unique type Uploader { journal: Journal, batch_size: BatchSize = max_batch_size }
 
 pub fn Uploader.new(take journal: Journal) -> Uploader { Uploader { journal } }
 
 pub fn Uploader.back_up(edit self, file: io.File, manifest: Manifest) fails Problem {
   for group in @unconfirmed(manifest.chunks).chunks(max_query_size) { @confirm_all(file, group) }
-  post(manifest) catch failure { fail Problem.manifest_failed(failure) }
+  post(manifest)
 }
 
 // Returns the chunks that the journal doesn't have, without repeats.
@@ -33,55 +40,92 @@ fn Uploader.unconfirmed(self, chunks: [Chunk]) -> List<Chunk> {
 }
 
 fn Uploader.confirm_all(edit self, file: io.File, chunks: [Chunk]) fails Problem {
-  var should_ask = true
+  var retries = new_retries(), should_ask = true
   loop {
     missing = @unconfirmed(chunks)
     if missing.is_empty() { return }
 
-    if should_ask { @ask(missing) } else { @send(file, missing.first_items(max_batch_size)) }
-    should_ask = false
+    confirmed_before = @journal.confirmed.size
+    outcome = if should_ask { @ask(missing) } else { @send(file, missing.first_items(@batch_size)) }
+    if @journal.confirmed.size > confirmed_before { retries.reset() }
+
+    :failed(failure) = outcome else {
+      should_ask = false
+      continue
+    }
+
+    // A broken upload may have left chunks on the server, and asking costs less than sending.
+    if failure is not :busy { should_ask = true }
+
+    // A batch that was too large for the server has been halved.
+    may_pass = failure.is_temporary() or failure is :rejected(413)
+    if not (may_pass and retries.wait()) { fail Problem.chunks_failed(failure) }
   }
 }
 
-fn Uploader.ask(edit self, chunks: [Chunk]) fails Problem {
+fn new_retries() -> Backoff { Backoff.new(max_attempts, first_delay: 1s, max_delay: 1m) }
+
+type Outcome = done | failed(Failure)
+
+fn Uploader.ask(edit self, chunks: [Chunk]) -> Outcome fails Problem {
   hashes = chunks.map(chunk => chunk.hash)
   match Server.find_held(hashes) {
     :held(held) => @record(hashes.filter(hash => held.has(hash)))
-    :failed(failure) => fail Problem.chunks_failed(failure)
-    :timed_out | :canceled | :malformed => fail Problem.chunks_failed(no_answer())
+    :failed(failure) => return :failed(failure)
+    :timed_out | :canceled | :malformed => return :failed(no_answer())
   }
+
+  :done
 }
 
-// Fails unless the server confirms the whole batch.
-fn Uploader.send(edit self, file: io.File, chunks: [Chunk]) fails Problem {
+// Batches shrink after a failure and slowly grow back, so that a link that breaks after every few
+// chunks still makes progress.
+fn Uploader.send(edit self, file: io.File, chunks: [Chunk]) -> Outcome fails Problem {
   var batch = List<Upload>()
   for chunk in chunks {
     bytes = chunk.read_from(file) catch e { fail Problem.file_unreadable(e) }
     batch.push(Upload { hash: chunk.hash, bytes })
   }
 
-  stored = match Server.upload(batch) {
-    :stored(hashes) => hashes
-    :failed(failure) => fail Problem.chunks_failed(failure)
-    :timed_out | :canceled | :malformed => fail Problem.chunks_failed(no_answer())
+  outcome = @upload(batch)
+  match outcome {
+    :done => @batch_size = min(@batch_size + 1, max_batch_size)
+    :failed(:busy) => {}
+    :failed(_) => @batch_size = max(batch.size / 2, 1)
   }
 
-  confirmed = chunks.map(chunk => chunk.hash).filter(hash => stored.has(hash))
-  @record(confirmed)
-  if confirmed.size < chunks.size {
-    fail Problem.chunks_failed(:interrupted("the server didn't store every chunk"))
+  outcome
+}
+
+// It's done only if the server confirms the whole batch.
+fn Uploader.upload(edit self, batch: [Upload]) -> Outcome fails Problem {
+  stored = match Server.upload(batch) {
+    :stored(hashes) => hashes
+    :failed(failure) => return :failed(failure)
+    :timed_out | :canceled | :malformed => return :failed(no_answer())
   }
+
+  confirmed = batch.map(upload => upload.hash).filter(hash => stored.has(hash))
+  @record(confirmed)
+  if confirmed.size < batch.size { return :failed(:interrupted("the server left out a chunk")) }
+  :done
 }
 
 fn Uploader.record(edit self, hashes: [Hash]) fails Problem {
   @journal.record(hashes) catch e { fail Problem.journal_unwritable(e) }
 }
 
-fn post(manifest: Manifest) fails Failure {
-  match Server.post_manifest(manifest) {
-    :saved => {}
-    :failed(failure) => fail failure
-    :timed_out | :canceled | :malformed => fail no_answer()
+// Posting a manifest twice does no harm, so it's simply sent again.
+fn post(manifest: Manifest) fails Problem {
+  var retries = new_retries()
+  loop {
+    failure = match Server.post_manifest(manifest) {
+      :saved => return
+      :failed(reason) => reason
+      :timed_out | :canceled | :malformed => no_answer()
+    }
+
+    if not (failure.is_temporary() and retries.wait()) { fail Problem.manifest_failed(failure) }
   }
 }
 

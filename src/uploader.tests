@@ -1,3 +1,4 @@
+import sim
 import system { FakeDisk }
 import ./sample_data { noise }
 
@@ -5,23 +6,29 @@ import ./sample_data { noise }
 shared type FakeServer {
   chunks: Map<Hash, List<u8>> = Map(),
   manifests: Map<Text, Manifest> = Map(),
+  largest_batch: Int = 16,  // The link breaks during a larger one.
 }
 
 FakeServer is Server {
   fn find_held(self, hashes: [Hash]) -> Server.find_held {
+    if sim.should_fail("query") { return :failed(:busy) }
     :held(hashes.filter(hash => @chunks.has(hash)))
   }
 
   fn upload(edit self, batch: [Upload]) -> Server.upload {
+    if batch.size > @largest_batch or sim.should_fail("upload") { return :failed(broken()) }
     for upload in batch { @chunks[upload.hash] = upload.bytes }
     :stored(batch.map(upload => upload.hash))
   }
 
   fn post_manifest(edit self, posted: Manifest) -> Server.post_manifest {
+    if sim.should_fail("manifest") { return :failed(broken()) }
     @manifests[posted.path] = posted
     :saved
   }
 }
+
+fn broken() -> Failure { :interrupted("the link broke") }
 
 with Server = FakeServer {}, Fs, Disk, FileInfo, FileControl = FakeDisk.new()
 
@@ -98,6 +105,71 @@ test "a file that changes under the run gets no manifest" {
   io.save("file", "abd")
   expect run(listed) fails Problem.file_unreadable(_)
   expect Server.upload never called and Server.post_manifest never called
+}
+
+fn batch_sizes() -> List<Int> { Server.upload.calls.map(call => Int(call.args.batch.size)) }
+
+test "after a lost reply, chunks that arrived aren't sent again" {
+  listed = described("abc")
+  Server.chunks[Hash.of("abc")] = copy "abc".bytes
+  Server.find_held.answer_next(:held([]))
+  Server.upload.answer_next(:failed(broken()))
+  run(listed)
+  expect Server.upload.calls.size == 1 and restored() == "abc".bytes
+}
+
+test "only the chunks that the server left out are sent again" {
+  listed = described(noise(1, 1000))
+  Server.upload.answer_next(:stored(listed.chunks[1..].map(chunk => chunk.hash)))
+  run(listed)
+  expect batch_sizes() == [listed.chunks.size, 1]
+  expect_calls_in_order()
+}
+
+test "a link that breaks during any batch of two still gets the file there" {
+  contents = noise(1, 10_000)
+  Server.largest_batch = 1
+  run(described(contents))
+  expect restored() == contents and batch_sizes()[..5] == [16, 8, 4, 2, 1]
+}
+
+test "a batch that's too large is halved, and batches then grow back" {
+  Server.upload.answer_next(:failed(:rejected(413)))
+  run(described(noise(1, 20_000)))
+  expect batch_sizes()[..4] == [16, 8, 9, 10]
+}
+
+test "a busy server gets the same batch later, with no new query" {
+  Server.upload.answer_next(:failed(:busy))
+  run(described(noise(1, 10_000)))
+  expect batch_sizes()[..2] == [16, 16] and Server.find_held.calls.size == 1
+}
+
+test "a run gives up after ten failures with no progress, and posts no manifest" {
+  Server.largest_batch = 0
+  expect run(described("abc")) fails Problem.chunks_failed(:interrupted(_))
+  expect Server.upload.calls.size == 10 and Server.post_manifest never called
+}
+
+test "a refusal isn't tried again" {
+  listed = described("abc")
+  refusal: Failure = each(:rejected(401), :unusable("a bad certificate"))
+  Server.find_held.answer_next(:failed(refusal))
+  expect run(listed) fails Problem.chunks_failed(refusal)
+
+  Server.upload.answer_next(:failed(refusal))
+  expect run(listed) fails Problem.chunks_failed(refusal)
+
+  Server.post_manifest.answer_next(:failed(refusal))
+  expect run(listed) fails Problem.manifest_failed(refusal)
+}
+
+test "a query or a manifest is sent again if it may not have arrived" {
+  failure = each(broken(), :busy)
+  Server.find_held.answer_next(:failed(failure))
+  Server.post_manifest.answer_next(:failed(failure))
+  run(described("abc"))
+  expect restored() == "abc".bytes
 }
 
 test "whatever fails, the calls are in order and the next run finishes" {
