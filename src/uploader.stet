@@ -20,13 +20,36 @@ pub type Problem =
   | chunks_failed(Failure)
   | manifest_failed(Failure)
 
-pub unique type Uploader { journal: Journal, batch_size: BatchSize = max_batch_size }
+pub unique type Uploader {
+  journal: Journal,
+  batch_size: BatchSize = max_batch_size,
+  uploaded: Set<Hash> = Set(),  // The chunks that this run has sent, and hasn't yet counted.
+}
+
+// In bytes.
+pub data Totals { sent: Size = 0, skipped: Size = 0 }
 
 pub fn Uploader.new(take journal: Journal) -> Uploader { Uploader { journal } }
 
 pub fn Uploader.back_up(edit self, file: io.File, manifest: Manifest) fails Problem {
   for group in @unconfirmed(manifest.chunks).chunks(max_query_size) { @confirm_all(file, group) }
   post(manifest)
+}
+
+// Counts the file's confirmed chunks, even if `back_up` failed partway. A chunk counts as sent
+// once, however many tries it took, and its repeats count as skipped.
+pub fn Uploader.count(edit self, manifest: Manifest) -> Totals {
+  var totals = Totals {}
+  for chunk in manifest.chunks {
+    if not @journal.confirmed.has(chunk.hash) { continue }
+    if @uploaded.swap_remove(chunk.hash) {
+      totals.sent += chunk.size
+    } else {
+      totals.skipped += chunk.size
+    }
+  }
+
+  totals
 }
 
 // Returns the chunks that the journal doesn't have, without repeats.
@@ -99,13 +122,15 @@ fn Uploader.send(edit self, file: io.File, chunks: [Chunk]) -> Outcome fails Pro
 
 // It's done only if the server confirms the whole batch.
 fn Uploader.upload(edit self, batch: [Upload]) -> Outcome fails Problem {
+  hashes = batch.map(upload => upload.hash)
+  @uploaded.extend(hashes)
   stored = match Server.upload(batch) {
-    :stored(hashes) => hashes
+    :stored(reply) => reply
     :failed(failure) => return :failed(failure)
     :timed_out | :canceled | :malformed => return :failed(no_answer())
   }
 
-  confirmed = batch.map(upload => upload.hash).filter(hash => stored.has(hash))
+  confirmed = hashes.filter(hash => stored.has(hash))
   @record(confirmed)
   if confirmed.size < batch.size { return :failed(:interrupted("the server left out a chunk")) }
   :done

@@ -38,9 +38,10 @@ fn described(contents: [u8]) -> Manifest {
 }
 
 // Backs up the file as a new run would.
-fn run(listed: Manifest) {
+fn run(listed: Manifest) -> Totals {
   var uploader = Uploader.new(journal.open("journal"))
   uploader.back_up(io.open("file"), listed)
+  uploader.count(listed)
 }
 
 fn restored() -> List<u8> {
@@ -62,7 +63,7 @@ fn expect_calls_in_order() {
 
 test "a manifest is posted after its chunks, and gives back the file" {
   contents = noise(1, each(0, 1, 5000, 80_000))
-  run(described(contents))
+  expect run(described(contents)) == Totals { sent: contents.size }
 
   expect restored() == contents
   expect Server.upload.calls.all(call => 1 <= call.args.batch.size <= 16)
@@ -71,23 +72,23 @@ test "a manifest is posted after its chunks, and gives back the file" {
 }
 
 test "a chunk that's repeated is sent once" {
-  run(described(List.filled(10 * 1024, u8(0))))
+  expect run(described(List.filled(10 * 1024, u8(0)))) == Totals { sent: 1024, skipped: 9 * 1024 }
   expect Server.upload.calls.map(call => call.args.batch.size) == [1]
   expect restored() == List.filled(10 * 1024, u8(0))
 }
 
 test "the server isn't even asked about what the journal has" {
   listed = described(noise(1, 1000))
-  run(listed)
-  run(listed)
+  _ = run(listed)
+  expect run(listed) == Totals { skipped: 1000 }
   expect Server.find_held.calls.size == 1 and Server.upload.calls.size == 1
 }
 
 test "without its journal, a run learns what the server has" {
   listed = described(noise(1, 1000))
-  run(listed)
+  _ = run(listed)
   io.remove("journal")
-  run(listed)
+  expect run(listed) == Totals { skipped: 1000 }
   expect Server.upload.calls.size == 1
   expect journal.open("journal").confirmed == Set.of(Server.chunks.keys())
 }
@@ -96,7 +97,7 @@ test "a reply confirms only what was asked about" {
   stray = Hash.of("stray")
   Server.find_held.answer_next(:held([stray]))
   Server.upload.answer_next(:stored([Hash.of("abc"), stray]))
-  run(described("abc"))
+  _ = run(described("abc"))
   expect journal.open("journal").confirmed == Set.of([Hash.of("abc")])
 }
 
@@ -114,14 +115,14 @@ test "after a lost reply, chunks that arrived aren't sent again" {
   Server.chunks[Hash.of("abc")] = copy "abc".bytes
   Server.find_held.answer_next(:held([]))
   Server.upload.answer_next(:failed(broken()))
-  run(listed)
+  expect run(listed) == Totals { sent: 3 }
   expect Server.upload.calls.size == 1 and restored() == "abc".bytes
 }
 
 test "only the chunks that the server left out are sent again" {
   listed = described(noise(1, 1000))
   Server.upload.answer_next(:stored(listed.chunks[1..].map(chunk => chunk.hash)))
-  run(listed)
+  expect run(listed) == Totals { sent: 1000 }
   expect batch_sizes() == [listed.chunks.size, 1]
   expect_calls_in_order()
 }
@@ -129,19 +130,19 @@ test "only the chunks that the server left out are sent again" {
 test "a link that breaks during any batch of two still gets the file there" {
   contents = noise(1, 10_000)
   Server.largest_batch = 1
-  run(described(contents))
+  _ = run(described(contents))
   expect restored() == contents and batch_sizes()[..5] == [16, 8, 4, 2, 1]
 }
 
 test "a batch that's too large is halved, and batches then grow back" {
   Server.upload.answer_next(:failed(:rejected(413)))
-  run(described(noise(1, 20_000)))
+  _ = run(described(noise(1, 20_000)))
   expect batch_sizes()[..4] == [16, 8, 9, 10]
 }
 
 test "a busy server gets the same batch later, with no new query" {
   Server.upload.answer_next(:failed(:busy))
-  run(described(noise(1, 10_000)))
+  _ = run(described(noise(1, 10_000)))
   expect batch_sizes()[..2] == [16, 16] and Server.find_held.calls.size == 1
 }
 
@@ -168,15 +169,28 @@ test "a query or a manifest is sent again if it may not have arrived" {
   failure = each(broken(), :busy)
   Server.find_held.answer_next(:failed(failure))
   Server.post_manifest.answer_next(:failed(failure))
-  run(described("abc"))
+  _ = run(described("abc"))
   expect restored() == "abc".bytes
+}
+
+test "a file that stops partway counts only its confirmed chunks" {
+  listed = described(noise(1, 1000))
+  Server.upload.answer_next(:stored([listed.chunks[0].hash]))
+  Server.upload.answer_next(:failed(:rejected(403)))
+
+  var uploader = Uploader.new(journal.open("journal"))
+  expect uploader.back_up(io.open("file"), listed) fails Problem.chunks_failed(_)
+  expect uploader.count(listed) == Totals { sent: listed.chunks[0].size }
 }
 
 test "whatever fails, the calls are in order and the next run finishes" {
   contents = noise(1, 6000)
   listed = described(contents)
-  simulate(() => run(listed) catch _ {})
-  run(listed)
+  simulate(() => {
+    _ = run(listed) catch _ {}
+  })
+
+  _ = run(listed)
 
   expect restored() == contents
   expect_calls_in_order()
