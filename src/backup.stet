@@ -1,0 +1,101 @@
+// Backs up each file in a folder, and tells the user how it went.
+import io
+import printf
+import system
+import ./chunker { Average }
+import ./manifest
+import ./uploader { Problem, Totals, Uploader }
+
+pub data Report {
+  files_saved: Size = 0,
+  has_left_out: Bool = false,  // A file or a folder couldn't be backed up.
+  totals: Totals = Totals {},
+  stopped_by: LogLine? = none,
+}
+
+// Goes on past a problem with one file, and stops at one that every file would meet.
+pub fn run(folder: io.Folder, average: Average, edit uploader: Uploader) -> Report fails io.Error {
+  var report = Report {}
+  entries =
+    folder.walk(enter: _ => true, on_failure: (name, e) => report.leave_out(name, "{e.reason}"))
+
+  for entry in entries {
+    if entry.stat.kind is :folder { continue }
+    if entry.stat.kind is not :file {
+      warn(entry.name, "passed over, since it isn't a regular file")
+      continue
+    }
+
+    back_up_file(folder, entry.name, average, edit uploader, edit report) catch problem {
+      if not is_only_about_file(problem) {
+        return Report { ..report, stopped_by: explain(problem) }
+      }
+
+      report.leave_out(entry.name, explain(problem))
+    }
+  }
+
+  report
+}
+
+fn back_up_file(
+  folder: io.Folder,
+  name: Str,
+  average: Average,
+  edit uploader: Uploader,
+  edit report: Report,
+) fails Problem {
+  file = folder.open(name) catch e { fail Problem.file_unreadable(e) }
+  listed = file.fail_if_changed(() => manifest.describe(file, name, average)) catch e {
+    fail Problem.file_unreadable(e)
+  }
+
+  uploader.back_up(file, listed) catch problem {
+    report.add(uploader.count(listed))
+    fail problem
+  }
+
+  totals = uploader.count(listed)
+  report.add(totals)
+  report.files_saved += 1
+  Console.print("{printf.replace_control_chars(name)}: {describe_totals(totals)}")
+}
+
+fn is_only_about_file(problem: Problem) -> Bool {
+  match problem {
+    :file_unreadable(_) => true
+    :manifest_failed(failure) => failure is :rejected(400 | 409 | 413 | 422)
+    :journal_unwritable(_) | :chunks_failed(_) => false
+  }
+}
+
+fn explain(problem: Problem) -> LogLine {
+  match problem {
+    :file_unreadable(e) => "{e.reason}"
+    :journal_unwritable(e) => "can't add to the journal: {e}"
+    :manifest_failed(:rejected(409)) =>
+      "the server has lost chunks that it confirmed, so delete the journal to send them again"
+    :chunks_failed(failure) | :manifest_failed(failure) => system.unquoted_line(failure.reason())
+  }
+}
+
+fn Report.add(edit self, totals: Totals) {
+  @totals.sent += totals.sent
+  @totals.skipped += totals.skipped
+}
+
+fn Report.leave_out(edit self, name: Str, reason: LogLine) {
+  @has_left_out = true
+  warn(name, "not backed up: {reason}")
+}
+
+fn warn(name: Str, message: LogLine) { Log.line("chunkup: {name}: {message}") }
+
+pub fn Report.summary(self) -> Text {
+  "Backed up {@files_saved.with_noun("file", "files")}: {describe_totals(@totals)}"
+}
+
+fn describe_totals(totals: Totals) -> Text {
+  unit = if totals.sent == 1 { "byte" } else { "bytes" }
+  "{totals.sent.with_commas()} {unit} sent, {totals.skipped.with_commas()} skipped"
+}
