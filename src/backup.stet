@@ -63,8 +63,8 @@ fn back_up_file(
 
 fn is_only_about_file(problem: Problem) -> Bool {
   match problem {
-    :file_unreadable(_) => true
-    :manifest_failed(failure) => failure is :rejected(400 | 409 | 413 | 422)
+    :file_unreadable(_) | :chunks_lost(_) => true
+    :manifest_failed(failure) => failure is :rejected(400 | 413 | 422)
     :journal_unwritable(_) | :chunks_failed(_) => false
   }
 }
@@ -73,8 +73,7 @@ fn explain(problem: Problem) -> LogLine {
   match problem {
     :file_unreadable(e) => "{e.reason}"
     :journal_unwritable(e) => "can't add to the journal: {e}"
-    :manifest_failed(:rejected(409)) =>
-      "the server has lost chunks that it confirmed, so delete the journal to send them again"
+    :chunks_lost(journal) => "the server has lost chunks, so delete {journal} to send them again"
     :chunks_failed(failure) | :manifest_failed(failure) => system.unquoted_line(failure.reason())
   }
 }

@@ -21,6 +21,8 @@ pub fn open(path: Path) -> Journal fails io.Error {
   Journal { log, confirmed }
 }
 
+pub fn Journal.name(self) -> Str { @log.file.name }
+
 // The hashes are on the disk when this returns.
 pub fn Journal.record(edit self, hashes: [Hash]) fails io.Error {
   claim every hash: Hash {

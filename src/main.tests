@@ -6,7 +6,7 @@ import multipart
 import sha256
 import server/scenarios {
   CommandResult, FakeResponse, PeerRequest, Peers, main_host, peer_address, read_file_bytes,
-  run_command, set_peer, write_file,
+  remove_file, run_command, set_peer, write_file,
 }
 import ./sample_data { noise }
 
@@ -166,5 +166,21 @@ test "a run that can't begin says why" {
     }
 
     expect back_up("--rate 0").exit_code == 2
+  })
+}
+
+test "if the server has lost chunks, the user is told which journal to delete" {
+  with_files([("data/a", "1")], () => {
+    expect back_up("--journal journals").exit_code == 0
+    Peers.chunks.clear()
+    write_file("data/b", "2")
+
+    run = back_up("--journal journals")
+    expect run.exit_code == 1
+      and run.stderr.starts_with("chunkup: a: not backed up: the server has lost")
+    expect Peers.chunks.size == 1 and is_backed_up("b")
+
+    remove_file(run.stderr.split('"').get(1) else panic("it names no file"))
+    expect back_up("--journal journals").exit_code == 0 and Peers.chunks.size == 2
   })
 }

@@ -19,6 +19,7 @@ pub type Problem =
   | journal_unwritable(io.Error)
   | chunks_failed(Failure)
   | manifest_failed(Failure)
+  | chunks_lost(journal_name: Text)  // The server lacks a chunk that it had confirmed.
 
 pub unique type Uploader {
   journal: Journal,
@@ -33,7 +34,9 @@ pub fn Uploader.new(take journal: Journal) -> Uploader { Uploader { journal } }
 
 pub fn Uploader.back_up(edit self, file: io.File, manifest: Manifest) fails Problem {
   for group in @unconfirmed(manifest.chunks).chunks(max_query_size) { @confirm_all(file, group) }
-  post(manifest)
+  post(manifest) catch :manifest_failed(:rejected(409)) {
+    fail Problem.chunks_lost(@journal.name())
+  }
 }
 
 // Counts the file's confirmed chunks, even if `back_up` failed partway. A chunk counts as sent
