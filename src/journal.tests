@@ -20,9 +20,17 @@ test "a torn line is passed over, and doesn't spoil the next" {
   expect open("journal").confirmed == Set.of([Hash.of("a"), Hash.of("c")])
 }
 
-test "garbage confirms nothing, and hides nothing" (garbage: List<u8>) {
+test "garbage hides nothing, and confirms no hash that it doesn't spell out" (garbage: List<u8>) {
   io.save("journal", concat(["{Hash.of("a")}\n", garbage, "\n{Hash.of("b")}\n"]))
-  expect open("journal").confirmed == Set.of([Hash.of("a"), Hash.of("b")])
+  confirmed = open("journal").confirmed.keys()
+  expect confirmed.filter(hash => not garbage.lower_ascii().contains("{hash}"))
+    == [Hash.of("a"), Hash.of("b")]
+}
+
+test "a line that's garbled into another hash doesn't confirm its chunk" {
+  line = each("0".repeat(64), "0" + "{Hash.of("a")}"[1..])
+  io.save("journal", "{line}\n")
+  expect not open("journal").confirmed.has(Hash.of("a"))
 }
 
 test "a chunk that couldn't be written down isn't confirmed" {

@@ -4,9 +4,11 @@ import file_details
 import json
 import multipart
 import sha256
+import tasks
 import server/scenarios {
-  CommandResult, FakeResponse, PeerRequest, Peers, main_host, peer_address, read_file_bytes,
-  remove_file, run_command, set_peer, write_file,
+  Behavior, CommandResult, FakeResponse, PeerRequest, Peers, checkpoint, main_host, peer_address,
+  read_file_bytes, remove_file, run_command, set_peer, set_peer_behavior, start_command, wait,
+  wait_for, write_file,
 }
 import ./sample_data { noise }
 
@@ -18,10 +20,14 @@ with scenarios
 shared type Vault {
   chunks: Map<Text, List<u8>> = Map(),
   files: Map<Text, List<u8>> = Map(),  // Each manifest's chunks, joined.
+  uploads: List<Text> = [],            // The hash of each chunk that arrived, with repeats.
+  arrivals: List<Moment> = [],
+  early_manifests: Int = 0,
 }
 
 Vault is Peers {
   fn respond(edit self, request: PeerRequest) -> FakeResponse {
+    @arrivals.push(request.at)
     @answer(request) catch e { panic("the request is malformed: {e}") }
   }
 }
@@ -47,6 +53,7 @@ fn Vault.store_chunks(edit self, request: PeerRequest) -> FakeResponse fails err
     hash = codec.hex(sha256.sha256(file.content))
     expect hash == file.header.client_file_name
     @chunks[hash] = file.content
+    @uploads.push(hash)
     stored.push(hash)
   }
 
@@ -56,7 +63,12 @@ fn Vault.store_chunks(edit self, request: PeerRequest) -> FakeResponse fails err
 fn Vault.store_manifest(edit self, posted: json.Doc) -> FakeResponse fails json.Error {
   var contents = List<u8>()
   for chunk in posted.at("chunks").items() {
-    contents.extend(@chunks.get(chunk.at("hash").text()) else return FakeResponse { status: 409 })
+    bytes = @chunks.get(chunk.at("hash").text()) else {
+      @early_manifests += 1
+      return FakeResponse { status: 409 }
+    }
+
+    contents.extend(bytes)
   }
 
   path = posted.at("path").text()
@@ -83,7 +95,7 @@ fn is_backed_up(name: Str) -> Bool {
   Peers.files.get(name) is some(contents) and read_file_bytes("data/{name}") == contents
 }
 
-// ## Tests
+// ## On a good link
 
 test "every file is backed up, and a second run sends nothing" {
   large = noise(1, 9000)
@@ -182,5 +194,125 @@ test "if the server has lost chunks, the user is told which journal to delete" {
 
     remove_file(run.stderr.split('"').get(1) else panic("it names no file"))
     expect back_up("--journal journals").exit_code == 0 and Peers.chunks.size == 2
+  })
+}
+
+test "what one server confirmed is still sent to another" {
+  other = peer_address("other")
+  with_files([("data/a", "1")], () => {
+    expect back_up().exit_code == 0
+    Peers.chunks.clear()
+    expect run_command("data --server {other}").stdout.starts_with("a: 1 byte sent")
+  })
+}
+
+test "a folder that has the journal in it can be backed up" {
+  with_files([("data/a", "1")], () => {
+    expect back_up("--journal data/journals").exit_code == 0
+    expect back_up("--journal data/journals").exit_code == 0 and Peers.files.size == 2
+  })
+}
+
+test "the token goes with every request, and isn't logged" {
+  _ = peer_address("vault")
+  variables: [Str] = ["HOME=home", "CHUNKUP_TOKEN=placeholder-token"]
+  scenarios.run(main, autostart: false, settings: variables, files: [("data/a", "1")], () => {
+    since = checkpoint()
+    expect back_up().exit_code == 0
+    expect since.outgoing_calls("POST").map(call => call.header("authorization"))
+      == List.filled(3, "Bearer placeholder-token")
+    expect not since.was_logged("placeholder-token")
+  })
+}
+
+// ## The request rate
+
+fn shortest_gap() -> Duration {
+  gaps = List.filled_by(Peers.arrivals.size - 1, at => Peers.arrivals[at + 1] - Peers.arrivals[at])
+  gaps.min() else panic("there weren't two requests")
+}
+
+test "requests keep to the rate, even from one run to the next" {
+  with_files([("data/a", noise(1, 9000)), ("data/b", "1")], () => {
+    expect back_up("--rate 6").exit_code == 0 and back_up("--rate 6").exit_code == 0
+    expect 10s <= shortest_gap() < 11s
+  })
+}
+
+test "a server that asks for a wait gets it" {
+  with_files([("data/a", "1")], () => {
+    status = each(429, 503)
+    set_peer_behavior("vault", Behavior {
+      response: :status(status),
+      headers: [("retry-after", "600")],
+    })
+
+    since = checkpoint()
+    process = start_command(command())
+    wait(599s)
+    expect since.outgoing_calls("POST").size == 1
+
+    set_peer_behavior("vault", Behavior {})
+    expect process.wait_for_exit(1m) == 0 and is_backed_up("a")
+  })
+}
+
+// ## When things fail
+
+fn has_no_repeated_upload() -> Bool { Peers.uploads.size == Peers.chunks.size }
+
+test "whatever fails, the next run finishes and sends nothing that the server has" {
+  with_files([("data/a", noise(1, 5000)), ("data/b", "1")], () => {
+    first = simulate(() => back_up())
+    expect first.exit_code != 0 or (is_backed_up("a") and is_backed_up("b"))
+
+    held = Set.of(Peers.chunks.keys())
+    Peers.uploads.clear()
+    expect back_up().exit_code == 0 and is_backed_up("a") and is_backed_up("b")
+    expect not Peers.uploads.any(hash => held.has(hash)) and Peers.early_manifests == 0
+  })
+}
+
+test "a run that's killed is resumed from its journal" {
+  with_files([("data/a", noise(1, 20_000))], () => {
+    process = start_command(command("--rate 6"))
+    wait_for(1m, () => Peers.chunks.size > 0)
+    wait(1s)
+    process.signal(:kill)
+    expect process.wait_for_exit(1s) == 137 and Peers.files.is_empty()
+
+    confirmed = Peers.chunks.keys()
+    skipped = Peers.chunks.values().sum(bytes => bytes.size)
+    since = checkpoint()
+    expect back_up().stdout
+      .contains("{(20_000 - skipped).with_commas()} bytes sent, {skipped.with_commas()} skipped")
+    expect not since.outgoing_calls("POST /chunks")
+      .any(call => confirmed.any(hash => call.contains(hash)))
+    expect is_backed_up("a")
+  })
+}
+
+test "a run gives up on a network that stays down, and the next carries on" {
+  with_files([("data/a", noise(1, 20_000))], () => {
+    process = start_command(command("--rate 6"))
+    wait_for(1m, () => Peers.chunks.size > 0)
+    wait(1s)
+    set_peer("vault", each(:down, :stall, :drop))
+    expect process.wait_for_exit(30m) == 3
+
+    sent = Peers.chunks.values().sum(bytes => bytes.size)
+    expect process.stdout() == "Backed up 0 files: {sent.with_commas()} bytes sent, 0 skipped\n"
+    set_peer("vault", :ok)
+    expect back_up().exit_code == 0 and is_backed_up("a") and has_no_repeated_upload()
+  })
+}
+
+test "of two runs at once, one gives way" {
+  with_files([("data/a", noise(1, 5000))], () => {
+    // At this rate a run lasts long enough that the two always overlap.
+    runs = simulate(only: [], () => tasks.map_index(2, _ => back_up("--rate 1")))
+    expect runs.map(run => run.exit_code).sorted() == [0, 2]
+    expect runs.any(run => run.stderr == "chunkup: another run is using this server\n")
+    expect is_backed_up("a") and has_no_repeated_upload()
   })
 }
