@@ -1,0 +1,76 @@
+#!/usr/bin/env python3
+# Runs the built program over real sockets, with large files: killed partway, over a link that
+# breaks, and after an insertion. PROGRAM is its path, and PORT is a free port.
+import os
+import pathlib
+import random
+import subprocess
+import sys
+import threading
+
+sys.dont_write_bytecode = True
+import server
+
+MIB = 1 << 20
+
+
+class UnreliableHandler(server.Handler):
+    breaks_after = None  # The link drops any request after this many bytes.
+    uploads = 0          # The third gets no reply, and the test kills the run while it waits.
+    third_upload, killed = threading.Event(), threading.Event()
+
+    def read_body(self, size):
+        body = super().read_body(min(size, self.breaks_after or size))
+        if self.path == "/chunks" and len(body) == size:
+            UnreliableHandler.uploads += 1
+            if self.uploads == 3:
+                self.third_upload.set()
+                self.killed.wait(120)
+                return b""
+        return body
+
+
+vault = server.Server("vault", int(os.environ["PORT"]), UnreliableHandler)
+threading.Thread(target=vault.serve_forever, daemon=True).start()
+command = [os.environ["PROGRAM"], "data", "--server", os.environ["URL"], "--journal", "journals", "--rate", "60000"]
+data = pathlib.Path("data")
+data.mkdir()
+noise = random.Random(1).randbytes
+
+
+def back_up():
+    """Checks that every file can be restored, and returns the bytes sent."""
+    output = subprocess.run(command, check=True, stdout=subprocess.PIPE, text=True, timeout=240).stdout
+    files = [file for file in data.iterdir() if file.is_file()]
+    for file in files:
+        assert b"".join(vault.restore(file.name)) == file.read_bytes(), file
+
+    words = output.splitlines()[-1].replace(",", "").split()
+    sent, skipped = int(words[4]), int(words[7])
+    assert sent + skipped == sum(file.stat().st_size for file in files), output
+    return sent
+
+
+# A run that's killed is resumed, and sends just what the server hadn't stored.
+large = noise(200 * MIB)
+(data / "large").write_bytes(large)
+with subprocess.Popen(command) as process:
+    reached = UnreliableHandler.third_upload.wait(120)
+    process.kill()
+UnreliableHandler.killed.set()
+assert reached and not any(vault.manifests.iterdir())
+stored = sum(chunk.stat().st_size for chunk in vault.chunks.iterdir())
+assert stored > 0 and back_up() == len(large) - stored
+
+sizes = [len(piece) for piece in vault.restore("large")]
+assert max(sizes) <= MIB and min(sizes[:-1]) >= 64 << 10
+
+# An insertion sends only the chunks near it, and a named pipe doesn't hold the run up.
+(data / "large").write_bytes(large[: 100 * MIB] + b"inserted" + large[100 * MIB :])
+os.mkfifo(data / "pipe")
+assert 0 < back_up() <= MIB
+
+# A link that can't carry a full batch still gets a file there.
+UnreliableHandler.breaks_after = 2 * MIB
+(data / "with spaces, \"quotes\" and é").write_bytes(noise(6 * MIB))
+assert back_up() == 6 * MIB

@@ -1,0 +1,86 @@
+"""A small backup server that keeps everything in a folder, for the tests and for trying the tool.
+
+    python3 test/server.py FOLDER PORT
+"""
+import hashlib
+import http.server
+import json
+import pathlib
+import re
+import sys
+import urllib.parse
+
+
+class Server(http.server.ThreadingHTTPServer):
+    def __init__(self, folder, port, handler=None):
+        super().__init__(("127.0.0.1", port), handler or Handler)
+        self.chunks = pathlib.Path(folder, "chunks")
+        self.manifests = pathlib.Path(folder, "manifests")
+        self.chunks.mkdir(parents=True, exist_ok=True)
+        self.manifests.mkdir(exist_ok=True)
+
+    def has(self, name):
+        return re.fullmatch("[0-9a-f]{64}", name) and (self.chunks / name).exists()
+
+    def store(self, content):
+        name = hashlib.sha256(content).hexdigest()
+        draft = self.chunks / f"{name}.draft"
+        draft.write_bytes(content)
+        draft.replace(self.chunks / name)
+        return name
+
+    def manifest_file(self, path):
+        return self.manifests / urllib.parse.quote(f"{path}.json", safe="")
+
+    def restore(self, path):
+        """Yields the pieces of a file that was backed up."""
+        for chunk in json.loads(self.manifest_file(path).read_bytes())["chunks"]:
+            yield (self.chunks / chunk["hash"]).read_bytes()
+
+
+class Handler(http.server.BaseHTTPRequestHandler):
+    protocol_version = "HTTP/1.1"
+    disable_nagle_algorithm = True
+
+    def do_POST(self):
+        size = int(self.headers["Content-Length"])
+        body = self.read_body(size)
+        if len(body) < size:
+            self.close_connection = True
+        elif self.path == "/chunks/query":
+            self.reply(200, held=list(filter(self.server.has, json.loads(body)["hashes"])))
+        elif self.path == "/chunks":
+            self.reply(200, stored=[self.server.store(content) for content in self.files(body)])
+        elif self.path == "/manifests":
+            self.save_manifest(body)
+        else:
+            self.reply(404)
+
+    def read_body(self, size):
+        return self.rfile.read(size)
+
+    def files(self, body):
+        parts = (b"\r\n" + body).split(b"\r\n--" + self.headers.get_boundary().encode())[1:-1]
+        return [part.partition(b"\r\n\r\n")[2] for part in parts]
+
+    def save_manifest(self, body):
+        manifest = json.loads(body)
+        if not all(self.server.has(chunk["hash"]) for chunk in manifest["chunks"]):
+            return self.reply(409)
+        self.server.manifest_file(manifest["path"]).write_bytes(body)
+        self.reply(200, saved=manifest["path"])
+
+    def reply(self, status, **fields):
+        body = json.dumps(fields).encode()
+        self.send_response(status)
+        self.send_header("Content-Type", "application/json")
+        self.send_header("Content-Length", str(len(body)))
+        self.end_headers()
+        self.wfile.write(body)
+
+    def log_message(self, *_):
+        pass
+
+
+if __name__ == "__main__":
+    Server(sys.argv[1], int(sys.argv[2])).serve_forever()
