@@ -35,7 +35,12 @@ fn configured_server(options: Options) -> HttpServer {
   url = settings.parse_url(options.server.setting())
     else fail error.other("--server has to be an http or https address")
   if not settings.has("CHUNKUP_TOKEN") { return HttpServer.new(url, none, options.rate) }
-  HttpServer.new(url, web.bearer_from_env("CHUNKUP_TOKEN", url), options.rate)
+
+  auth = web.bearer_from_env("CHUNKUP_TOKEN", url) catch _ {
+    fail error.other("CHUNKUP_TOKEN has to be just the token, and needs an https server")
+  }
+
+  HttpServer.new(url, auth, options.rate)
 }
 
 fn default_journal_folder() -> Path {

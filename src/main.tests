@@ -213,7 +213,7 @@ test "a folder that has the journal in it can be backed up" {
   })
 }
 
-test "the token goes with every request, and isn't logged" {
+test "the token goes with every request, and isn't logged or sent in the clear" {
   _ = peer_address("vault")
   variables: [Str] = ["HOME=home", "CHUNKUP_TOKEN=placeholder-token"]
   scenarios.run(main, autostart: false, settings: variables, files: [("data/a", "1")], () => {
@@ -222,6 +222,10 @@ test "the token goes with every request, and isn't logged" {
     expect since.outgoing_calls("POST").map(call => call.header("authorization"))
       == List.filled(3, "Bearer placeholder-token")
     expect not since.was_logged("placeholder-token")
+    expect run_command("data --server http://backup.example") == CommandResult {
+      exit_code: 2,
+      stderr: "chunkup: CHUNKUP_TOKEN has to be just the token, and needs an https server\n",
+    }
   })
 }
 
