@@ -31,6 +31,10 @@ Options is cli.Cli {
   chunk_size as "--chunk-size BYTES"
 }
 
+// Nothing else can reach the server or add to the journal, so `back_up`'s claims cover every call.
+claim never uses Server except [Uploader.back_up]
+claim never uses Journal.record except [Uploader.back_up]
+
 fn configured_server(options: Options) -> HttpServer {
   url = settings.parse_url(options.server.setting())
     else fail error.other("--server has to be an http or https address")

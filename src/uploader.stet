@@ -33,15 +33,72 @@ pub data Totals { sent: Size = 0, skipped: Size = 0 }
 pub fn Uploader.new(take journal: Journal) -> Uploader { Uploader { journal } }
 
 pub fn Uploader.back_up(edit self, file: io.File, manifest: Manifest) fails Problem {
-  for group in @unconfirmed(manifest.chunks).chunks(max_query_size) { @confirm_all(file, group) }
+  // A chunk that the journal has is never sent, whether an earlier run recorded it or this one.
+  claim before Server.upload(batch) {
+    every upload in batch {
+      not (old @journal.confirmed).has(upload.hash) and not was_recorded(upload.hash)
+    }
+  }
+
+  // No chunk is sent under another's name.
+  claim before Server.upload(batch) {
+    every upload in batch { Hash.of(upload.bytes) == upload.hash }
+  }
+
+  // The server is never left with a manifest that it can't restore.
+  claim before Server.post_manifest(posted) {
+    posted == manifest and every chunk in manifest.chunks {
+      (old @journal.confirmed).has(chunk.hash) or was_confirmed_by_server(chunk.hash)
+    }
+  }
+
+  // The journal gains only what the server has confirmed.
+  claim before Journal.record(_, hashes) {
+    every hash in hashes { was_confirmed_by_server(hash) }
+  }
+
+  claim succeeds == (Server.post_manifest returned :saved)
+
+  missing = @unconfirmed(manifest.chunks)
+  var done: Size = 0
+  while done < missing.size {
+    invariant is_up_to_date(@journal.confirmed, old @journal.confirmed)
+    invariant done <= missing.size
+    invariant every at in 0..done { @journal.confirmed.has(missing[at].hash) }
+
+    end = min(done + max_query_size, missing.size)
+    @confirm_all(file, missing[done..end])
+    done = end
+  }
+
   post(manifest) catch :manifest_failed(:rejected(409)) {
     fail Problem.chunks_lost(@journal.name())
   }
 }
 
+// The journal has what it began with, and what was recorded since, which the server confirmed.
+spec fn is_up_to_date(confirmed: Set<Hash>, at_first: Set<Hash>) -> Bool {
+  every hash: Hash {
+    confirmed.has(hash) == (at_first.has(hash) or was_recorded(hash))
+      and (not was_recorded(hash) or was_confirmed_by_server(hash))
+  }
+}
+
+spec fn was_recorded(hash: Hash) -> Bool {
+  any Journal.record(_, hashes) returned _ { hashes.has(hash) }
+}
+
+spec fn was_confirmed_by_server(hash: Hash) -> Bool {
+  (any Server.find_held returned :held(held) { held.has(hash) })
+    or (any Server.upload returned :stored(stored) { stored.has(hash) })
+}
+
 // Counts the file's confirmed chunks, even if `back_up` failed partway. A chunk counts as sent
 // once, however many tries it took, and its repeats count as skipped.
 pub fn Uploader.count(edit self, manifest: Manifest) -> Totals {
+  claim result.sent + result.skipped
+    == manifest.chunks.sum(chunk => if @journal.confirmed.has(chunk.hash) { chunk.size } else { 0 })
+
   var totals = Totals {}
   for chunk in manifest.chunks {
     if not @journal.confirmed.has(chunk.hash) { continue }
@@ -57,6 +114,11 @@ pub fn Uploader.count(edit self, manifest: Manifest) -> Totals {
 
 // Returns the chunks that the journal doesn't have, without repeats.
 fn Uploader.unconfirmed(self, chunks: [Chunk]) -> List<Chunk> {
+  claim every chunk in result { not @journal.confirmed.has(chunk.hash) }
+  claim every chunk in chunks {
+    @journal.confirmed.has(chunk.hash) or any other in result { other.hash == chunk.hash }
+  }
+
   var found = List<Chunk>(), seen = Set<Hash>()
   for chunk in chunks {
     if not @journal.confirmed.has(chunk.hash) and seen.add(chunk.hash) { found.push(chunk) }
@@ -66,8 +128,21 @@ fn Uploader.unconfirmed(self, chunks: [Chunk]) -> List<Chunk> {
 }
 
 fn Uploader.confirm_all(edit self, file: io.File, chunks: [Chunk]) fails Problem {
+  claim before Server.upload(batch) {
+    every upload in batch {
+      not (old @journal.confirmed).has(upload.hash) and not was_recorded(upload.hash)
+    }
+  }
+
+  claim if succeeds { is_up_to_date(@journal.confirmed, old @journal.confirmed) }
+  claim if succeeds {
+    every chunk in chunks { @journal.confirmed.has(chunk.hash) }
+  }
+
   var retries = new_retries(), should_ask = true
   loop {
+    invariant is_up_to_date(@journal.confirmed, old @journal.confirmed)
+
     missing = @unconfirmed(chunks)
     if missing.is_empty() { return }
 
@@ -109,6 +184,10 @@ fn Uploader.ask(edit self, chunks: [Chunk]) -> Outcome fails Problem {
 fn Uploader.send(edit self, file: io.File, chunks: [Chunk]) -> Outcome fails Problem {
   var batch = List<Upload>()
   for chunk in chunks {
+    invariant every upload in batch {
+      any listed in chunks { listed.hash == upload.hash }
+    }
+
     bytes = chunk.read_from(file) catch e { fail Problem.file_unreadable(e) }
     batch.push(Upload { hash: chunk.hash, bytes })
   }
