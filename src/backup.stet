@@ -2,6 +2,7 @@
 import io
 import printf
 import system
+import ./backup_server { Server }
 import ./chunker { Average }
 import ./manifest
 import ./uploader { Problem, Totals, Uploader }
@@ -15,11 +16,22 @@ pub data Report {
 
 // Goes on past a problem with one file, and stops at one that every file would meet.
 pub fn run(folder: io.Folder, average: Average, edit uploader: Uploader) -> Report fails io.Error {
+  // A run reports no problem only if the server saved a manifest for every file that was found.
+  claim if succeeds and result.is_complete() {
+    after io.Folder.walk returned entries {
+      every entry in entries { is_dealt_with(entry) }
+    }
+  }
+
   var report = Report {}
   entries =
     folder.walk(enter: _ => true, on_failure: (name, e) => report.leave_out(name, "{e.reason}"))
 
-  for entry in entries {
+  for at, entry in entries {
+    invariant if report.is_complete() {
+      every earlier in entries[..at] { is_dealt_with(earlier) }
+    }
+
     if entry.stat.kind is :folder { continue }
     if entry.stat.kind is not :file {
       warn(entry.name, "passed over, since it isn't a regular file")
@@ -38,6 +50,14 @@ pub fn run(folder: io.Folder, average: Average, edit uploader: Uploader) -> Repo
   report
 }
 
+spec fn is_dealt_with(entry: io.Entry) -> Bool {
+  entry.stat.kind is not :file or was_saved(entry.name)
+}
+
+spec fn was_saved(name: Str) -> Bool {
+  any Server.post_manifest(posted) returned :saved { posted.path == name }
+}
+
 fn back_up_file(
   folder: io.Folder,
   name: Str,
@@ -45,6 +65,8 @@ fn back_up_file(
   edit uploader: Uploader,
   edit report: Report,
 ) fails Problem {
+  claim if succeeds { was_saved(name) }
+
   file = folder.open(name) catch e { fail Problem.file_unreadable(e) }
   listed = file.fail_if_changed(() => manifest.describe(file, name, average)) catch e {
     fail Problem.file_unreadable(e)
@@ -77,6 +99,8 @@ fn explain(problem: Problem) -> LogLine {
     :chunks_failed(failure) | :manifest_failed(failure) => system.unquoted_line(failure.reason())
   }
 }
+
+pub fn Report.is_complete(self) -> Bool { @stopped_by is none and not @has_left_out }
 
 fn Report.add(edit self, totals: Totals) {
   @totals.sent += totals.sent

@@ -79,7 +79,7 @@ fn main() -> u8 {
   report = run(options) catch e { return io.report(2, "chunkup: {e}") }
 
   Console.print(report.summary())
+  if report.is_complete() { return 0 }
   if report.stopped_by is some(reason) { return io.report(3, "chunkup: stopped early: {reason}") }
-  if report.has_left_out { return io.report(1, "chunkup: the backup is incomplete") }
-  0
+  io.report(1, "chunkup: the backup is incomplete")
 }

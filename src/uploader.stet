@@ -57,7 +57,7 @@ pub fn Uploader.back_up(edit self, file: io.File, manifest: Manifest) fails Prob
     every hash in hashes { was_confirmed_by_server(hash) }
   }
 
-  claim succeeds == (Server.post_manifest returned :saved)
+  claim succeeds == (Server.post_manifest(manifest) returned :saved)
 
   missing = @unconfirmed(manifest.chunks)
   var done: Size = 0
