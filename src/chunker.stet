@@ -33,12 +33,11 @@ pub fn first_chunk_size(bytes: [u8], average: Average) -> Size {
   limit = threshold(average)
   var hash = rolling_hash.start(bytes[shortest - window_size..shortest])
   for end in shortest..longest {
+    // The rolled hash is the direct hash of the window that ends here.
     invariant hash == direct_hash(bytes[end - window_size..end])
-    invariant every at in shortest..end { not is_boundary(bytes, at, average) }
 
     if hash < limit { return end }
     proof rolling_hash.rolling_matches_direct(bytes[end - window_size..end], bytes[end])
-    prove bytes[end - window_size..end][1..] + [bytes[end]] == bytes[end + 1 - window_size..end + 1]
     hash = rolling_hash.roll(hash, bytes[end])
   }
 

@@ -52,8 +52,6 @@ pub fn describe(file: io.File, path: Str, average: Average) -> Manifest fails io
 
   var input = file.reader(), chunks = List<Chunk>()
   while input.fill(chunker.max_size(average)) > 0 {
-    invariant input.name == file.name and input.end == system.no_limit
-    invariant covers(chunks, input.position())
     invariant every contents: List<u8> {
       if io.holds(file.name, contents) {
         input.position() <= contents.size

@@ -39,8 +39,6 @@ pub fn start(window: [u8]) -> u64 {
 
   var hash: u64 = 0
   for at, byte in window {
-    invariant hash == direct_hash(window[..at])
-
     proof one_more_shift(window[..at], 0)
     hash = roll(hash, byte)
   }

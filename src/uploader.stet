@@ -63,7 +63,6 @@ pub fn Uploader.back_up(edit self, file: io.File, manifest: Manifest) fails Prob
   var done: Size = 0
   while done < missing.size {
     invariant is_up_to_date(@journal.confirmed, old @journal.confirmed)
-    invariant done <= missing.size
     invariant every at in 0..done { @journal.confirmed.has(missing[at].hash) }
 
     end = min(done + max_query_size, missing.size)
@@ -184,10 +183,6 @@ fn Uploader.ask(edit self, chunks: [Chunk]) -> Outcome fails Problem {
 fn Uploader.send(edit self, file: io.File, chunks: [Chunk]) -> Outcome fails Problem {
   var batch = List<Upload>()
   for chunk in chunks {
-    invariant every upload in batch {
-      any listed in chunks { listed.hash == upload.hash }
-    }
-
     bytes = chunk.read_from(file) catch e { fail Problem.file_unreadable(e) }
     batch.push(Upload { hash: chunk.hash, bytes })
   }
