@@ -168,6 +168,32 @@ test "a server that refuses the user stops the run" {
   })
 }
 
+test "a refused manifest stops the run only if the others would be refused too" {
+  with_files([("data/a", "1"), ("data/b", "2")], () => {
+    (status, exit_code, manifests) = each((422, 1, 2), (403, 3, 1))
+    set_peer_behavior("vault", Behavior { path: "/manifests", response: :status(status) })
+    since = checkpoint()
+    expect back_up().exit_code == exit_code
+    expect since.outgoing_calls("POST /manifests").size == manifests
+  })
+}
+
+test "a file that's overwritten during its upload keeps its earlier backup" {
+  with_files([("data/a", "old")], () => {
+    expect back_up().exit_code == 0
+    write_file("data/a", "new")
+
+    // The file is read for its hashes after 10 s, and again for the upload after the slow query.
+    set_peer("vault", :slow(10s))
+    process = start_command(command("--rate 6"))
+    wait(15s)
+    write_file("data/a", "NEW")
+
+    expect process.wait_for_exit(1m) == 1 and process.stderr().contains("a: not backed up")
+    expect Peers.files["a"] == "old".bytes
+  })
+}
+
 test "a run that can't begin says why" {
   with_files([("data/a", "1")], () => {
     expect run_command("missing --server {peer_address("vault")}")
