@@ -1,8 +1,9 @@
 # Notes
 
 ## Open questions
-- **What does the server's API look like?** SPEC.md names three calls and gives none of their formats, so this program defines its own.
+- **What does the server's API look like?** SPEC.md names three calls and gives none of their formats, so this program defines its own, in README.md. It has to be changed if there's already a server to match.
 - **What if the server loses a chunk that it had confirmed?** SPEC.md says that such a chunk is never sent again, so it isn't. The server is expected to refuse the manifest, and the user is then told to delete the journal.
+- **How is the server's rate known?** SPEC.md doesn't say, so the user gives it. The server can also slow a run with `Retry-After`.
 
 ## Rules that must always hold
 1. Joining the chunks that a file's manifest lists gives back the file exactly.
@@ -12,3 +13,15 @@
 5. A file's manifest is posted only after the server has confirmed every chunk in it.
 6. The server never gets requests faster than its rate.
 7. A run never reports success when a file wasn't backed up.
+
+## Other rules
+- Only regular files are backed up, and only their paths and contents. Links, pipes and devices are passed over with a warning that doesn't change the exit code. Empty folders, modes, times and deletions aren't recorded.
+- Every run reads every file and posts its manifest, even if nothing has changed.
+- A manifest's path is relative to the folder, so two folders need two server addresses, such as `/photos` and `/videos`. In a name that isn't UTF-8, each bad byte is sent as the character U+10FE00 plus that byte.
+- A file that can't be read, changes under the run or has its manifest refused (400, 409, 413 or 422) is reported and left out, and the run goes on. A file that only grows after it was first read is saved as it was then.
+- A timeout, a broken connection, an unreadable reply, a 408, a 429 or a 5xx is tried again, after waits that grow from 1 s to 1 min. The run stops after ten such failures with no progress, or at once for any other refusal.
+- A call times out only if it makes no progress for 2 minutes.
+- After a broken upload, the server is asked again before anything is resent. That, or a 413, halves the batch, and each good upload adds one chunk back.
+- "Sent" counts each chunk that this run uploaded and had confirmed, once, without retries or headers. "Skipped" counts the files' other confirmed bytes, including repeated chunks.
+- A journal belongs to a server's address as it's written, apart from a closing slash, and not to a token. A second run with the same journal exits with 2, and doesn't wait.
+- A run waits one request's interval before it begins, so that the rate also holds from one run to the next.
