@@ -1,6 +1,5 @@
 // A manifest lists a file's chunks. It holds none of their bytes, so a file of any size can be
 // described first, and only the chunks that the server lacks are read again.
-import arrays
 import codec
 import io
 import json { Json }
@@ -17,7 +16,10 @@ pub Hash is Shown, FromText {
   fn read(text: Str) -> Hash? {
     bytes = try codec.from_hex(text)
     if bytes.size != 32 { return none }
-    Hash { digest: arrays.filled_by(index => bytes[index]) }
+
+    var digest: [u8; 32] = [0; 32]
+    digest.copy_from(bytes)
+    Hash { digest }
   }
 }
 

@@ -1,12 +1,17 @@
 // A Gear hash of the last 64 bytes. Each byte adds its own weight to the hash, and each later byte
 // shifts that weight left by one bit. After 64 shifts it's gone, so nothing has to be subtracted
 // when a byte leaves the window.
-import arrays
 
 pub const window_size = 64
 
 // Changing these moves every chunk's boundaries, so that each user would upload everything again.
-const weights: [u64; 256] = arrays.filled_by(byte => split_mix(u64(byte) + 1))
+const weights: [u64; 256] = make_weights()
+
+fn make_weights() -> [u64; 256] {
+  var made: [u64; 256] = [0; 256]
+  for byte in 0..256 { made[byte] = split_mix(u64(byte) + 1) }
+  made
+}
 
 // Returns the nth number of the SplitMix64 generator, from a seed of 0.
 fn split_mix(n: u64) -> u64 {
