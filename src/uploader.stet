@@ -45,7 +45,7 @@ pub fn Uploader.back_up(edit self, file: io.File, manifest: Manifest) fails Prob
     every upload in batch { Hash.of(upload.bytes) == upload.hash }
   }
 
-  // The server is never left with a manifest that it can't restore.
+  // A manifest is posted only after the server has confirmed all its chunks, in any run.
   claim before Server.post_manifest(posted) {
     posted == manifest and every chunk in manifest.chunks {
       (old @journal.confirmed).has(chunk.hash) or was_confirmed_by_server(chunk.hash)
