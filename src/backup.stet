@@ -87,7 +87,7 @@ fn is_only_about_file(problem: Problem) -> Bool {
   match problem {
     :file_unreadable(_) | :chunks_lost(_) => true
     :manifest_failed(failure) => failure is :rejected(400 | 413 | 422)
-    :journal_unwritable(_) | :chunks_failed(_) => false
+    :journal_unwritable(_) | :chunks_failed(_) | :chunk_too_large(_) => false
   }
 }
 
@@ -96,6 +96,7 @@ fn explain(problem: Problem) -> LogLine {
     :file_unreadable(e) => "{e.reason}"
     :journal_unwritable(e) => "can't add to the journal: {e}"
     :chunks_lost(journal) => "the server has lost chunks, so delete {journal} to send them again"
+    :chunk_too_large(size) => "the server won't take a chunk of {size} bytes, so lower --chunk-size"
     :chunks_failed(failure) | :manifest_failed(failure) => system.unquoted_line(failure.reason())
   }
 }

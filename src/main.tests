@@ -23,6 +23,7 @@ shared type Vault {
   uploads: List<Text> = [],            // The hash of each chunk that arrived, with repeats.
   arrivals: List<Moment> = [],
   early_manifests: Int = 0,
+  max_upload_bytes: Int? = none,
 }
 
 Vault is Peers {
@@ -48,6 +49,8 @@ fn Vault.answer_query(self, query: json.Doc) -> FakeResponse {
 
 fn Vault.store_chunks(edit self, request: PeerRequest) -> FakeResponse fails error.Error {
   body = request.binary_body else copy request.body.bytes
+  if @max_upload_bytes is some(limit) and body.size > limit { return FakeResponse { status: 413 } }
+
   var stored = List<Text>()
   for file in multipart.read_with_files(request.header("content-type"), body).files {
     hash = codec.hex(sha256.sha256(file.content))
@@ -175,6 +178,28 @@ test "a refused manifest stops the run only if the others would be refused too" 
     since = checkpoint()
     expect back_up().exit_code == exit_code
     expect since.outgoing_calls("POST /manifests").size == manifests
+  })
+}
+
+test "a chunk that's too large for the server is sent once, and the user is told what to change" {
+  with_files([("data/a", List.filled(3 * 1024, u8(0))), ("data/b", "1")], () => {
+    Peers.max_upload_bytes = 1024
+    since = checkpoint()
+    expect back_up() == CommandResult {
+      exit_code: 3,
+      stdout: "Backed up 0 files: 0 bytes sent, 0 skipped\n",
+      stderr: "chunkup: stopped early: the server won't take a chunk of 1024 bytes, "
+        + "so lower --chunk-size\n",
+    }
+
+    expect since.outgoing_calls("POST").size == 2  // The query, and one upload.
+  })
+}
+
+test "a server that takes one chunk, but not a full batch, gets the file" {
+  with_files([("data/a", noise(1, 5000))], () => {
+    Peers.max_upload_bytes = 1400
+    expect back_up().stdout.starts_with("a: 5,000 bytes sent") and is_backed_up("a")
   })
 }
 

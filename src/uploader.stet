@@ -18,6 +18,7 @@ pub type Problem =
   | file_unreadable(io.Error)
   | journal_unwritable(io.Error)
   | chunks_failed(Failure)
+  | chunk_too_large(size: Size)  // The server refuses it, even in a batch of its own.
   | manifest_failed(Failure)
   | chunks_lost(journal_name: Text)  // The server lacks a chunk that it had confirmed.
 
@@ -154,12 +155,12 @@ fn Uploader.confirm_all(edit self, file: io.File, chunks: [Chunk]) fails Problem
       continue
     }
 
+    // A batch that was too large for the server has been halved, but a query would be the same.
+    may_pass = failure.is_temporary() or (failure is :rejected(413) and not should_ask)
+    if not (may_pass and retries.wait()) { fail Problem.chunks_failed(failure) }
+
     // A broken upload may have left chunks on the server, and asking costs less than sending.
     if failure is not :busy { should_ask = true }
-
-    // A batch that was too large for the server has been halved.
-    may_pass = failure.is_temporary() or failure is :rejected(413)
-    if not (may_pass and retries.wait()) { fail Problem.chunks_failed(failure) }
   }
 }
 
@@ -191,6 +192,7 @@ fn Uploader.send(edit self, file: io.File, chunks: [Chunk]) -> Outcome fails Pro
   match outcome {
     :done => @batch_size = min(@batch_size + 1, max_batch_size)
     :failed(:busy) => {}
+    :failed(:rejected(413)) if chunks is [only] => fail Problem.chunk_too_large(only.size)
     :failed(_) => @batch_size = max(batch.size / 2, 1)
   }
 

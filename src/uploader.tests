@@ -140,6 +140,18 @@ test "a batch that's too large is halved, and batches then grow back" {
   expect batch_sizes()[..4] == [16, 8, 9, 10]
 }
 
+test "a 413 isn't tried again if there's no batch to halve" {
+  listed = described(noise(1, 10_000))
+  Server.find_held.answer_next(:failed(:rejected(413)))
+  expect run(listed) fails Problem.chunks_failed(:rejected(413))
+  expect Server.find_held.calls.size == 1
+
+  for _ in 0..5 { Server.upload.answer_next(:failed(:rejected(413))) }
+  size = listed.chunks[0].size
+  expect run(listed) fails Problem.chunk_too_large(size)
+  expect batch_sizes() == [16, 8, 4, 2, 1]
+}
+
 test "a busy server gets the same batch later, with no new query" {
   Server.upload.answer_next(:failed(:busy))
   _ = run(described(noise(1, 10_000)))

@@ -18,6 +18,16 @@ class UnreliableHandler(server.Handler):
     breaks_after = None  # The link drops any request after this many bytes.
     uploads = 0          # The third gets no reply, and the test kills the run while it waits.
     third_upload, killed = threading.Event(), threading.Event()
+    max_body = None      # A larger request gets a 413 before it's read, as it does from a proxy.
+    refusals = 0
+
+    def do_POST(self):
+        if self.max_body and int(self.headers["Content-Length"]) > self.max_body:
+            UnreliableHandler.refusals += 1
+            self.close_connection = True
+            self.reply(413)
+        else:
+            super().do_POST()
 
     def read_body(self, size):
         body = super().read_body(min(size, self.breaks_after or size))
@@ -74,3 +84,14 @@ assert 0 < back_up() <= MIB
 UnreliableHandler.breaks_after = 2 * MIB
 (data / "with spaces, \"quotes\" and é").write_bytes(noise(6 * MIB))
 assert back_up() == 6 * MIB
+
+# A chunk that the server won't take stops the run at once, and the advice that it gives works.
+UnreliableHandler.max_body = MIB
+for file in list(data.iterdir()):
+    file.unlink()
+(data / "zeros").write_bytes(bytes(3 * MIB))
+refused = subprocess.run(command, capture_output=True, text=True, timeout=60)
+assert refused.returncode == 3 and "1048576 bytes, so lower --chunk-size" in refused.stderr, refused
+assert UnreliableHandler.refusals == 1
+command += ["--chunk-size", "131072"]
+assert back_up() == MIB // 2
