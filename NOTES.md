@@ -24,4 +24,4 @@
 - After a broken upload, the server is asked again before anything is resent. That, or a 413, halves the batch, and each good upload adds one chunk back.
 - "Sent" counts each chunk that this run uploaded and had confirmed, once, without retries or headers. "Skipped" counts the files' other confirmed bytes, including repeated chunks.
 - A journal belongs to a server's address as it's written, apart from a closing slash, and not to a token. A second run with the same journal exits with 2, and doesn't wait.
-- A run waits one request's interval before it begins, so that the rate also holds from one run to the next.
+- A run waits one request's interval before it begins, and from the end of each request to the start of the next. So the rate holds from one run to the next, and however long a request takes to arrive. It can't allow for one that arrives after the run gave up on it, or for another run that calls the same server by another address.

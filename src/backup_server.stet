@@ -4,6 +4,7 @@ import json { Json }
 import multipart
 import rate_limit
 import streams
+import tasks
 import web
 import ./manifest { Hash, Manifest }
 
@@ -39,12 +40,18 @@ pub fn request_interval(rate: Rate) -> Duration { 1us * 60_000_000.ceil_div(rate
 // How long the link may make no progress. A call that keeps moving can take any time.
 const stall_limit = 2m
 
-pub type HttpServer { api: web.Client }
+pub type HttpServer {
+  api: web.Client,
+  interval: Duration,
+  next_turn: MonotonicTime = MonotonicTime.distant_past(),  // No request begins before this.
+}
 
 pub fn HttpServer.new(url: Url, auth: web.Auth?, rate: Rate) -> HttpServer {
   // Requests are spaced evenly, so that they also fit a server that counts them by the second.
-  max_rate = rate_limit.WindowLimit { n: 1, per: request_interval(rate) }
-  HttpServer { api: web.Client { site: web.site(url), auth, timeout: stall_limit, max_rate } }
+  interval = request_interval(rate)
+  max_rate = rate_limit.WindowLimit { n: 1, per: interval }  // This also obeys Retry-After.
+  api = web.Client { site: web.site(url), auth, timeout: stall_limit, max_rate }
+  HttpServer { api, interval }
 }
 
 data Query is Json { hashes: List<Hash> }
@@ -53,13 +60,13 @@ data Stored is Json { stored: List<Hash> }
 data Saved is Json { saved: Text }
 
 pub HttpServer is Server {
-  fn find_held(self, hashes: [Hash]) -> Server.find_held {
+  fn find_held(edit self, hashes: [Hash]) -> Server.find_held {
     query = json.encode(Query { hashes: copy hashes })
     reply = @post<Held>("/chunks/query", "application/json", query) catch e { return :failed(e) }
     :held(reply.held)
   }
 
-  fn upload(self, batch: [Upload]) -> Server.upload {
+  fn upload(edit self, batch: [Upload]) -> Server.upload {
     names = batch.map(upload => "{upload.hash}")
     var parts = List<multipart.Part>()
     for index, upload in batch {
@@ -71,7 +78,7 @@ pub HttpServer is Server {
     :stored(reply.stored)
   }
 
-  fn post_manifest(self, manifest: Manifest) -> Server.post_manifest {
+  fn post_manifest(edit self, manifest: Manifest) -> Server.post_manifest {
     body = json.encode(manifest)
     reply = @post<Saved>("/manifests", "application/json", body) catch e { return :failed(e) }
 
@@ -85,9 +92,15 @@ pub HttpServer is Server {
 }
 
 // This uses `upload` for every call, because `send` would limit the time for the whole body.
-fn HttpServer.post<T: Json + Owned>(self, path: Url, content_type: Str, body: [u8]) -> T {
+fn HttpServer.post<T: Json + Owned>(edit self, path: Url, content_type: Str, body: [u8]) -> T {
   request = web.Request { method: "POST", headers: [("content-type", content_type)] }
+
+  // `max_rate` counts from a request's start, but a slow link may deliver it at any time until it
+  // ends. Only a wait from its end keeps the next one from arriving right behind it.
+  _ = tasks.sleep(max(@next_turn - Clock.monotonic(), 0s))
   sent = @api.upload(path, request, body.size, (edit at) => streams.next_from(body, edit at))
+  @next_turn = Clock.monotonic() + @interval
+
   :response(response) = sent else fail failure_without_response(sent)
   if not response.ok() { fail failure_for_status(response.status) }
 

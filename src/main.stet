@@ -35,6 +35,9 @@ Options is cli.Cli {
 claim never uses Server except [Uploader.back_up]
 claim never uses Journal.record except [Uploader.back_up]
 
+// Every request is one of the Server's calls, and so waits for its turn.
+claim never uses network except [Server]
+
 fn configured_server(options: Options) -> HttpServer {
   url = settings.parse_url(options.server.setting())
     else fail error.other("--server has to be an http or https address")
@@ -71,7 +74,7 @@ fn run(options: Options) -> Report {
 
   // The run before this one may have made a request just now.
   _ = tasks.sleep(backup_server.request_interval(options.rate))
-  with Server = server { backup.run(folder, options.chunk_size, edit uploader) }
+  with Server = take server { backup.run(folder, options.chunk_size, edit uploader) }
 }
 
 fn main() -> u8 {

@@ -24,11 +24,13 @@ shared type Vault {
   arrivals: List<Moment> = [],
   early_manifests: Int = 0,
   max_upload_bytes: Int? = none,
+  mishaps: Map<Int, FakeResponse> = Map(),  // What the nth request gets, in place of its answer.
 }
 
 Vault is Peers {
   fn respond(edit self, request: PeerRequest) -> FakeResponse {
     @arrivals.push(request.at)
+    if @mishaps.get(@arrivals.size) is some(mishap) { return mishap }
     @answer(request) catch e { panic("the request is malformed: {e}") }
   }
 }
@@ -291,6 +293,44 @@ test "requests keep to the rate, even from one run to the next" {
   with_files([("data/a", noise(1, 9000)), ("data/b", "1")], () => {
     expect back_up("--rate 6").exit_code == 0 and back_up("--rate 6").exit_code == 0
     expect 10s <= shortest_gap() < 11s
+  })
+}
+
+// At this rate, the waits before a retry are too short to keep to it by themselves.
+test "the requests that follow a failure keep to the rate" {
+  with_files([("data/a", "1")], () => {
+    request = each(1..=3)  // The query, the upload or the manifest.
+    mishap = each(
+      FakeResponse { status: 0 },  // The connection breaks.
+      FakeResponse { status: 429, headers: [("retry-after", "1")] },
+      FakeResponse { status: 500 },
+      FakeResponse { body: "<html>Sign in</html>" },
+    )
+
+    Peers.mishaps = Map.of_pairs([(request, mishap), (request + 1, mishap)])
+    expect back_up("--rate 6").exit_code == 0 and is_backed_up("a")
+    expect Peers.arrivals.size >= 5 and 10s <= shortest_gap() < 12s
+  })
+}
+
+test "a refusal that's met by a smaller batch, the next file or a new run keeps to the rate" {
+  with_files([("data/a", noise(1, 1000)), ("data/b", "1")], () => {
+    (request, status, exit_code) = each((2, 413, 0), (3, 422, 1), (1, 401, 3))
+    Peers.mishaps[request] = FakeResponse { status }
+    expect back_up("--rate 6").exit_code == exit_code and back_up("--rate 6").exit_code == 0
+    expect 10s <= shortest_gap() < 12s
+  })
+}
+
+test "a request that's held up on its way doesn't arrive just before the next" {
+  with_files([("data/a", "1")], () => {
+    set_peer_behavior("vault", Behavior {
+      path: each("/chunks/query", "/manifests"),
+      response: :slow(each(9s, 30s)),
+    })
+
+    expect back_up("--rate 6").exit_code == 0 and back_up("--rate 6").exit_code == 0
+    expect shortest_gap() >= 10s
   })
 }
 
