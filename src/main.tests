@@ -1,9 +1,11 @@
 // These tests run the real main against a fake server, on a simulated disk, network and clock.
 import codec
 import file_details
+import io
 import json
 import multipart
 import sha256
+import sim
 import tasks
 import server/scenarios {
   Behavior, CommandResult, FakeResponse, PeerRequest, Peers, checkpoint, main_host, peer_address,
@@ -218,6 +220,47 @@ test "a file that's overwritten during its upload keeps its earlier backup" {
 
     expect process.wait_for_exit(1m) == 1 and process.stderr().contains("a: not backed up")
     expect Peers.files["a"] == "old".bytes
+  })
+}
+
+// The versions differ only at their ends, and the server has both. So a manifest with the old start
+// and the new end needs no upload, and only the check of the file's size and time can stop it.
+test "a file that's rewritten at any point of a run is never saved half old and half new" {
+  before = concat(["old", "-".repeat(200_000), "old"])
+  after = concat(["new", "-".repeat(each(200_000, 150_000, 250_000)), "new"])
+  large_chunks = "data --server {peer_address("vault")} --chunk-size 8192"
+  with_files([("data/a", after)], () => {
+    expect run_command(large_chunks).exit_code == 0
+    write_file("data/a", before)
+    expect run_command(large_chunks).exit_code == 0
+
+    operation = each(1..=45)
+    (run, rewrite) = sim.pause_at_file_operation(
+      operation,
+      1m,
+      () => run_command(large_chunks),
+      _ => write_file("data/a", after),
+    )
+
+    if operation == 45 { expect rewrite is none }  // So no operation was left out.
+    if run.exit_code == 0 {
+      expect Peers.files["a"] == before or Peers.files["a"] == after
+    } else {
+      expect run.exit_code == 1 and run.stderr.starts_with("chunkup: a: not backed up")
+      expect Peers.files["a"] == before
+    }
+  })
+}
+
+test "a file that grows after it was read is saved as it was then" {
+  with_files([("data/a", "first")], () => {
+    set_peer("vault", :slow(10s))
+    process = start_command(command())
+    wait(5s)
+    main_host().run_function(() => io.open_to_write("data/a").add(", and more"))
+
+    expect process.wait_for_exit(1m) == 0 and Peers.files["a"] == "first".bytes
+    expect read_file_bytes("data/a") == "first, and more".bytes
   })
 }
 
