@@ -39,10 +39,19 @@ spec fn start_of(chunks: [Chunk], index: Int) -> Int {
   if chunks.get(index - 1) is some(previous) { previous.offset + previous.size } else { 0 }
 }
 
+spec fn is_within_limits(chunks: [Chunk], average: Average) -> Bool {
+  every index, chunk in chunks {
+    0 < chunk.size <= average * 4 and (chunk.size >= average / 4 or index == chunks.size - 1)
+  }
+}
+
 // Reads the whole file, and returns its manifest.
 pub fn describe(file: io.File, path: Str, average: Average) -> Manifest fails io.Error {
   claim never uses files except [files.read]
   claim if succeeds { result.path == path and covers(result.chunks, result.size) }
+
+  // The sizes are within the limits, even if the file changes while it's read.
+  claim if succeeds { is_within_limits(result.chunks, average) }
 
   // The chunks reach the end of the file, and each is named by the hash of its part.
   claim every contents: List<u8> {
@@ -54,6 +63,7 @@ pub fn describe(file: io.File, path: Str, average: Average) -> Manifest fails io
 
   var input = file.reader(), chunks = List<Chunk>()
   while input.fill(chunker.max_size(average)) > 0 {
+    invariant every chunk in chunks { average / 4 <= chunk.size <= average * 4 }
     invariant every contents: List<u8> {
       if io.holds(file.name, contents) {
         input.position() <= contents.size
@@ -64,6 +74,7 @@ pub fn describe(file: io.File, path: Str, average: Average) -> Manifest fails io
     size = chunker.first_chunk_size(input.buffered(), average)
     chunks.push(Chunk { hash: Hash.of(input.buffered()[..size]), offset: input.position(), size })
     input.skip(size)
+    if size < chunker.min_size(average) { break }  // Only the end of the file cuts one this short.
   }
 
   Manifest { path, size: input.position(), chunks }
