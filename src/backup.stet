@@ -4,7 +4,8 @@ import printf
 import system
 import ./backup_server { Server }
 import ./chunker { Average }
-import ./manifest
+import ./journal
+import ./manifest { Manifest }
 import ./uploader { Problem, Totals, Uploader }
 
 pub data Report {
@@ -16,6 +17,12 @@ pub data Report {
 
 // Goes on past a problem with one file, and stops at one that every file would meet.
 pub fn run(folder: io.Folder, average: Average, edit uploader: Uploader) -> Report fails io.Error {
+  // Each manifest that's posted is that of the file at its path, so no backup is spoiled.
+  claim before Server.post_manifest(posted) { is_true_to_file(posted, folder, average) }
+
+  // A write to a file would make `io.holds` false, and so excuse any manifest of it.
+  claim never uses files except [files.read, journal.Journal.record]
+
   // A run reports no problem only if the server saved a manifest for every file that was found.
   claim if succeeds and result.is_complete() {
     after io.Folder.walk returned entries {
@@ -58,6 +65,19 @@ spec fn was_saved(name: Str) -> Bool {
   any Server.post_manifest(posted) returned :saved { posted.path == name }
 }
 
+// The manifest was made while the file's size and time stayed the same, and it describes whatever
+// contents the reads of that file have agreed with.
+spec fn is_true_to_file(posted: Manifest, folder: io.Folder, average: Average) -> Bool {
+  name = folder.name_of(posted.path)
+  (any io.File.fail_if_changed<Manifest>(file, _) returned listed {
+    file.name == name and listed == posted
+  })
+    and manifest.is_within_limits(posted.chunks, average)
+    and every contents: List<u8> {
+      if io.holds(name, contents) { manifest.describes(posted, contents, average) }
+    }
+}
+
 fn back_up_file(
   folder: io.Folder,
   name: Str,
@@ -65,6 +85,7 @@ fn back_up_file(
   edit uploader: Uploader,
   edit report: Report,
 ) fails Problem {
+  claim before Server.post_manifest(posted) { is_true_to_file(posted, folder, average) }
   claim if succeeds { was_saved(name) }
 
   file = folder.open(name) catch e { fail Problem.file_unreadable(e) }

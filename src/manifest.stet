@@ -39,7 +39,7 @@ spec fn start_of(chunks: [Chunk], index: Int) -> Int {
   if chunks.get(index - 1) is some(previous) { previous.offset + previous.size } else { 0 }
 }
 
-spec fn is_within_limits(chunks: [Chunk], average: Average) -> Bool {
+pub spec fn is_within_limits(chunks: [Chunk], average: Average) -> Bool {
   every index, chunk in chunks {
     0 < chunk.size <= average * 4 and (chunk.size >= average / 4 or index == chunks.size - 1)
   }
@@ -55,14 +55,12 @@ pub fn describe(file: io.File, path: Str, average: Average) -> Manifest fails io
 
   // The chunks reach the end of the file, and each is named by the hash of its part.
   claim every contents: List<u8> {
-    if succeeds and io.holds(file.name, contents) {
-      result.size == contents.size
-        and every chunk in result.chunks { is_piece_of(chunk, contents, average) }
-    }
+    if succeeds and io.holds(file.name, contents) { describes(result, contents, average) }
   }
 
   var input = file.reader(), chunks = List<Chunk>()
   while input.fill(chunker.max_size(average)) > 0 {
+    invariant covers(chunks, input.position())
     invariant every chunk in chunks { average / 4 <= chunk.size <= average * 4 }
     invariant every contents: List<u8> {
       if io.holds(file.name, contents) {
@@ -78,6 +76,12 @@ pub fn describe(file: io.File, path: Str, average: Average) -> Manifest fails io
   }
 
   Manifest { path, size: input.position(), chunks }
+}
+
+pub spec fn describes(listed: Manifest, contents: [u8], average: Average) -> Bool {
+  listed.size == contents.size
+    and covers(listed.chunks, contents.size)
+    and every chunk in listed.chunks { is_piece_of(chunk, contents, average) }
 }
 
 // The chunk names the bytes at its place, and its size is within the limits.
