@@ -93,6 +93,28 @@ spec fn is_piece_of(chunk: Chunk, contents: [u8], average: Average) -> Bool {
     and (chunk.size >= average / 4 or end == contents.size)
 }
 
+// What `describes` is for: the parts that a manifest's hashes name, joined in order, are the file.
+pub proof fn joining_gives_back_file(listed: Manifest, contents: [u8], average: Average) {
+  require describes(listed, contents, average)
+  claim every chunk in listed.chunks { chunk.hash == Hash.of(part_at(chunk, contents)) }
+  claim listed.chunks.flat_map(chunk => part_at(chunk, contents)) == contents
+
+  first_parts_join(listed.chunks, contents, listed.chunks.size)
+}
+
+proof fn first_parts_join(chunks: [Chunk], contents: [u8], count: Int) {
+  require 0 <= count <= chunks.size, covers(chunks, contents.size)
+  require every chunk in chunks { chunk.offset + chunk.size <= contents.size }
+  claim chunks[..count].flat_map(chunk => part_at(chunk, contents))
+    == contents[..start_of(chunks, count)]
+
+  if count > 0 { first_parts_join(chunks, contents, count - 1) }
+}
+
+spec fn part_at(chunk: Chunk, contents: [u8]) -> [u8] {
+  contents.slice(chunk.offset, chunk.offset + chunk.size) else []
+}
+
 // Reads a chunk's bytes again. Fails with `changed` if the file no longer has them there.
 pub fn Chunk.read_from(self, file: io.File) -> List<u8> fails io.Error {
   claim if succeeds { Hash.of(result) == @hash }
