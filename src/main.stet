@@ -78,6 +78,10 @@ fn run(options: Options) -> Report {
 }
 
 fn main() -> u8 {
+  // Apart from `--help`, it exits with 0 just when the backup is complete.
+  claim cli.read<Options> failed
+    or (result == 0) == (any backup.run returned report { report.is_complete() })
+
   options = cli.read<Options>("chunkup") catch e { return cli.report(e) }
   report = run(options) catch e { return io.report(2, "chunkup: {e}") }
 

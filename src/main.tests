@@ -9,8 +9,8 @@ import sim
 import tasks
 import server/scenarios {
   Behavior, CommandResult, FakeResponse, PeerRequest, Peers, checkpoint, main_host, peer_address,
-  read_file_bytes, remove_file, run_command, set_peer, set_peer_behavior, start_command, wait,
-  wait_for, write_file,
+  read_file_bytes, remove_file, run_command, set_disk_fault, set_peer, set_peer_behavior,
+  start_command, wait, wait_for, write_file,
 }
 import ./sample_data { noise }
 
@@ -155,6 +155,23 @@ test "what can't be read is reported, and the rest is backed up" {
   })
 }
 
+test "a folder that can't be listed is enough to make the backup incomplete" {
+  with_files([("data/a/b", "1"), ("data/c", "2")], () => {
+    main_host().run_function(() => file_details.chmod("data/a", 0))
+    expect back_up().exit_code == 1 and Peers.files.keys() == ["c"]
+  })
+}
+
+test "every file is found, even if it's hidden, deep or oddly named" {
+  names: List<Text> = [".a", ".git/b", "c/".repeat(40) + "d", "e\\ \"%2f\" é", "f\ng"]
+  with_files([], () => {
+    for name in names { write_file("data/{name}", name) }
+    run = back_up()
+    expect run.exit_code == 0 and names.all(name => is_backed_up(name))
+    expect run.stdout.lines().size == names.size + 1  // A name can't add a line to the report.
+  })
+}
+
 test "a link is passed over, and never followed" {
   with_files([("data/a", "1"), ("private", "2")], () => {
     main_host().run_function(() => file_details.make_symlink("../private", "data/link"))
@@ -177,11 +194,24 @@ test "a server that refuses the user stops the run" {
 
 test "a refused manifest stops the run only if the others would be refused too" {
   with_files([("data/a", "1"), ("data/b", "2")], () => {
-    (status, exit_code, manifests) = each((422, 1, 2), (403, 3, 1))
+    (status, exit_code, manifests) = each((each(400, 409, 413, 422), 1, 2), (403, 3, 1))
     set_peer_behavior("vault", Behavior { path: "/manifests", response: :status(status) })
     since = checkpoint()
     expect back_up().exit_code == exit_code
     expect since.outgoing_calls("POST /manifests").size == manifests
+  })
+}
+
+test "a journal that can't be added to stops the run" {
+  with_files([("data/a", "1"), ("data/b", "2")], () => {
+    set_peer("vault", :slow(10s))
+    process = start_command(command())
+    wait(5s)
+    set_disk_fault(:full)
+
+    expect process.wait_for_exit(1m) == 3
+    expect process.stderr().starts_with("chunkup: stopped early: can't add to the journal")
+    expect Peers.chunks.size == 1 and Peers.files.is_empty()
   })
 }
 

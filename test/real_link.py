@@ -95,3 +95,11 @@ assert refused.returncode == 3 and "1048576 bytes, so lower --chunk-size" in ref
 assert UnreliableHandler.refusals == 1
 command += ["--chunk-size", "131072"]
 assert back_up() == MIB // 2
+
+# Each bad byte of a name that isn't UTF-8 is escaped, and no other name is sent the same way.
+(data / os.fsdecode(b"bad\xff")).write_bytes(b"one")
+(data / "bad\U0010feff").write_bytes(b"two")
+subprocess.run(command, check=True, stdout=subprocess.DEVNULL, timeout=60)
+assert b"".join(vault.restore("bad\U0010feff")) == b"one"
+escaped = "".join(chr(0x10FE00 + byte) for byte in "\U0010feff".encode())
+assert b"".join(vault.restore("bad" + escaped)) == b"two"
