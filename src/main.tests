@@ -9,7 +9,7 @@ import sim
 import tasks
 import server/scenarios {
   Behavior, CommandResult, FakeResponse, PeerRequest, Peers, checkpoint, main_host, peer_address,
-  read_file_bytes, remove_file, run_command, set_disk_fault, set_peer, set_peer_behavior,
+  read_file, read_file_bytes, remove_file, run_command, set_disk_fault, set_peer, set_peer_behavior,
   start_command, wait, wait_for, write_file,
 }
 import ./sample_data { noise }
@@ -329,6 +329,45 @@ test "what one server confirmed is still sent to another" {
     expect back_up().exit_code == 0
     Peers.chunks.clear()
     expect run_command("data --server {other}").stdout.starts_with("a: 1 byte sent")
+  })
+}
+
+test "a closing slash on the address doesn't change the journal" {
+  with_files([("data/a", "1")], () => {
+    (first, second) = each(("", "/"), ("/", ""))
+    expect run_command("data --server {peer_address("vault")}{first}").exit_code == 0
+
+    since = checkpoint()
+    expect run_command("data --server {peer_address("vault")}{second}").exit_code == 0
+    expect since.outgoing_calls("POST").size == 1  // The manifest, with no query before it.
+    expect since.outgoing_calls("POST /manifests").size == 1
+  })
+}
+
+test "another path on the same host has a journal of its own" {
+  with_files([("data/a", "1")], () => {
+    expect back_up().exit_code == 0
+
+    since = checkpoint()
+    slash = each("", "/")
+    expect run_command("data --server {peer_address("vault")}/videos{slash}").exit_code == 3  // 404
+    expect since.outgoing_calls("POST /videos/chunks/query").size == 1
+  })
+}
+
+// If its place or its format changed, a new release would forget what the last one had confirmed.
+test "the journal is in the state folder, and is named by the hash of the address" {
+  name = codec.hex(sha256.sha256(peer_address("vault")))
+  (state, options, folder) = each(
+    ("OTHER=state", "", "home/.local/state/chunkup"),
+    ("XDG_STATE_HOME=/tmp/state", "", "/tmp/state/chunkup"),
+    ("XDG_STATE_HOME=/tmp/state", "--journal named", "named"),
+  )
+
+  variables: [Str] = ["HOME=home", state]
+  scenarios.run(main, autostart: false, settings: variables, files: [("data/a", "1")], () => {
+    expect back_up(options).exit_code == 0
+    expect read_file("{folder}/{name}.journal") == "{codec.hex(sha256.sha256("1"))}\n"
   })
 }
 
