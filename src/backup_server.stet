@@ -35,7 +35,12 @@ pub fn Failure.reason(self) -> Text {
 // Requests in a minute.
 pub type Rate = Int where 1 <= it <= 60_000
 
-pub fn request_interval(rate: Rate) -> Duration { 1us * 60_000_000.ceil_div(rate) }
+pub fn request_interval(rate: Rate) -> Duration {
+  // It's the shortest gap at which `rate` requests take a whole minute.
+  claim (result - 1us) * rate < 1m <= result * rate
+
+  1us * 60_000_000.ceil_div(rate)
+}
 
 // How long the link may make no progress. A call that keeps moving can take any time.
 const stall_limit = 2m

@@ -408,6 +408,16 @@ test "requests keep to the rate, even from one run to the next" {
   })
 }
 
+test "the rate is 600 a minute unless it's given, with a token or without" {
+  _ = peer_address("vault")
+  variables: [Str] = ["HOME=home", each("OTHER=1", "CHUNKUP_TOKEN=placeholder-token")]
+  scenarios.run(main, autostart: false, settings: variables, files: [("data/a", "1")], () => {
+    (options, interval) = each(("", 100ms), ("--rate 1", 1m))
+    expect back_up(options).exit_code == 0
+    expect interval <= shortest_gap() < interval * 6 / 5
+  })
+}
+
 // At this rate, the waits before a retry are too short to keep to it by themselves.
 test "the requests that follow a failure keep to the rate" {
   with_files([("data/a", "1")], () => {
@@ -441,6 +451,7 @@ test "a request that's held up on its way doesn't arrive just before the next" {
       response: :slow(each(9s, 30s)),
     })
 
+    if each(false, true) { Peers.mishaps[1] = FakeResponse { status: 0 } }  // Its reply is lost.
     expect back_up("--rate 6").exit_code == 0 and back_up("--rate 6").exit_code == 0
     expect shortest_gap() >= 10s
   })
