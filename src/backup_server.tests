@@ -37,7 +37,7 @@ test "a manifest is saved only if the server says so" {
 
 test "failures that may pass are told from those that won't" {
   expect post_empty_file(web.reply(429)) is :failed(:busy)
-  expect post_empty_file(web.reply(each(408, 500, 503))) is :failed(:interrupted(_))
+  expect post_empty_file(web.reply(each(408, 500, 503, 504, 599))) is :failed(:interrupted(_))
   expect post_empty_file(each(:timed_out, :not_sent(:peer_closed))) is :failed(:interrupted(_))
   expect post_empty_file(web.reply(each(302, 401, 409))) is :failed(:rejected(_))
   expect post_empty_file(:not_sent(:tls_mismatch)) is :failed(:unusable(_))

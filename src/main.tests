@@ -525,6 +525,39 @@ test "a run gives up on a network that stays down, and the next carries on" {
   })
 }
 
+test "a call that keeps failing is tried ten times, after waits that grow from 1 s to 1 min" {
+  with_files([("data/a", "1"), ("data/b", "2")], () => {
+    // The first failure is that of the query, or else of the manifest.
+    calls_before = each(0, 2)
+    for call in 1..=20 {
+      Peers.mishaps[calls_before + call] = FakeResponse { status: 500 }
+    }
+
+    expect back_up().exit_code == 3 and Peers.files.is_empty()
+
+    tries = Peers.arrivals[calls_before..]
+    expect tries.size == 10
+    for at, longest in [1s, 2s, 4s, 8s, 16s, 32s, 1m, 1m, 1m] {
+      expect longest / 2 <= tries[at + 1] - tries[at] <= longest + 50ms
+    }
+  })
+}
+
+test "a call times out only after 2 minutes with no progress" {
+  with_files([("data/a", "1")], () => {
+    (behavior, exit_code) = each(
+      (Behavior { response: :slow(119s) }, 0),
+      (Behavior { send_duration: 5m }, 0),
+      (Behavior { response: :slow(121s) }, 3),
+    )
+
+    set_peer_behavior("vault", behavior)
+    since = checkpoint()
+    expect start_command(command()).wait_for_exit(1h) == exit_code
+    expect since.outgoing_calls("POST").size == if exit_code == 0 { 3 } else { 10 }
+  })
+}
+
 test "of two runs at once, one gives way" {
   with_files([("data/a", noise(1, 5000))], () => {
     // At this rate a run lasts long enough that the two always overlap.
