@@ -8,6 +8,7 @@ test "a query lists hashes, and the reply says which are held" {
   with Server = new_server() { expect Server.find_held([a, b]) == :held([b]) }
 
   expect Http.sent[0].url == "https://backup.example/ann/chunks/query"
+  expect Http.sent[0].header("content-type") == "application/json"
   expect Http.sent[0].body == "\{\"hashes\":[\"{a}\",\"{b}\"]}".bytes
 }
 
@@ -19,6 +20,7 @@ test "a batch is a form with a file for each chunk, named by its hash" {
 
   form = multipart.read_with_files(Http.sent[0].header("content-type"), Http.sent[0].body)
   expect form.files.map(file => file.content) == contents
+  expect form.files.all(file => file.header.field_name == "chunk")
   expect form.files.all(file => file.header.client_file_name == "{Hash.of(file.content)}")
 }
 

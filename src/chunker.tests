@@ -27,6 +27,12 @@ test "chunks are close to the average size" {
   expect 450 <= count <= 550
 }
 
+// The claims share `threshold` with the code, so they'd still hold if it changed. Users would then
+// upload again what the server already has.
+test "boundaries stay where earlier releases put them" {
+  expect split(noise(1, 500_000), 256).size == 1913
+}
+
 test "an insertion changes only the chunks near it" {
   original = noise(2, 50_000)
   at = each(0, 1, 777, 25_000, 49_999, 50_000)
