@@ -451,9 +451,19 @@ test "a request that's held up on its way doesn't arrive just before the next" {
       response: :slow(each(9s, 30s)),
     })
 
-    if each(false, true) { Peers.mishaps[1] = FakeResponse { status: 0 } }  // Its reply is lost.
     expect back_up("--rate 6").exit_code == 0 and back_up("--rate 6").exit_code == 0
     expect shortest_gap() >= 10s
+  })
+}
+
+test "a request that's held up and then gets no reply doesn't arrive just before its retry" {
+  with_files([("data/a", "1")], () => {
+    set_peer("vault", :slow(9s))
+    Peers.mishaps[1] = FakeResponse { status: 0 }
+    process = start_command(command("--rate 6"))
+    wait(15s)  // The first request is on its way.
+    set_peer("vault", :ok)
+    expect process.wait_for_exit(2m) == 0 and shortest_gap() >= 10s
   })
 }
 
