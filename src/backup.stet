@@ -30,6 +30,11 @@ pub fn run(folder: io.Folder, average: Average, edit uploader: Uploader) -> Repo
     }
   }
 
+  // That would also be true of a run that never looked.
+  claim if succeeds {
+    any io.Folder.walk(_, path) returned _ { path == "" }
+  }
+
   var report = Report {}
   entries =
     folder.walk(enter: _ => true, on_failure: (name, e) => report.leave_out(name, "{e.reason}"))

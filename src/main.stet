@@ -78,7 +78,7 @@ fn run(options: Options) -> Report {
 }
 
 fn main() -> u8 {
-  // Apart from `--help`, it exits with 0 just when the backup is complete.
+  // If the command line asks for a backup, it exits with 0 just when that's complete.
   claim cli.read<Options> failed
     or (result == 0) == (any backup.run returned report { report.is_complete() })
 
