@@ -282,6 +282,36 @@ test "a file that's rewritten at any point of a run is never saved half old and 
   })
 }
 
+// As a write through a memory mapping does, or `cp -p`.
+fn write_keeping_time(path: Path, contents: [u8]) {
+  main_host().run_function(() => {
+    time = io.open(path).stat().modified
+    io.open_to_write(path).write_at(0, contents)
+    file_details.set_times(path, modified: time, accessed: time)
+  })
+}
+
+test "a rewrite that keeps a file's size and time doesn't spoil its backup" {
+  before = concat(["old", "-".repeat(200_000), "old"])
+  after = concat(["new", "-".repeat(200_000), "new"])
+  large_chunks = "data --server {peer_address("vault")} --chunk-size 8192"
+  with_files([("data/a", before)], () => {
+    expect run_command(large_chunks).exit_code == 0
+
+    operation = each(1..=45)
+    (_, rewrite) = sim.pause_at_file_operation(
+      operation,
+      1m,
+      () => run_command(large_chunks),
+      _ => write_keeping_time("data/a", after),
+    )
+
+    if operation == 45 { expect rewrite is none }  // So no operation was left out.
+    saved = Peers.files["a"]
+    expect saved.starts_with("old") == saved.ends_with("old")
+  })
+}
+
 test "a file that grows after it was read is saved as it was then" {
   with_files([("data/a", "first")], () => {
     set_peer("vault", :slow(10s))
