@@ -312,6 +312,49 @@ test "a rewrite that keeps a file's size and time doesn't spoil its backup" {
   })
 }
 
+type Writer = in_place | keeping_time | by_rename
+
+fn Writer.write(self, path: Path, contents: [u8]) {
+  match self {
+    :in_place => main_host().run_function(() => io.open_to_write(path).write_at(0, contents))
+    :keeping_time => write_keeping_time(path, contents)
+    :by_rename => main_host().run_function(() => io.save(path, contents))
+  }
+}
+
+test "however a file is written during a run, its backup is a version that it really had" {
+  before = noise(1, 200_000)
+  var after = copy before
+  for at in [each(0, 70_000), each(100_000, 199_999)] { after[at] +%= 1 }
+
+  writer = each(Writer.all)
+  large_chunks = "data --server {peer_address("vault")} --chunk-size 8192"
+  with_files([("data/a", before)], () => {
+    expect run_command(large_chunks).exit_code == 0
+
+    // Each run has the write one file operation later, until it would come after the last.
+    for operation in 1..1000 {
+      write_file("data/a", before)
+      (run, write) = sim.pause_at_file_operation(
+        operation,
+        1m,
+        () => run_command(large_chunks),
+        _ => writer.write("data/a", after),
+      )
+
+      is_old = Peers.files["a"] == before
+      is_new = Peers.files["a"] == after
+      expect is_old or is_new
+      if write is none {
+        expect run.exit_code == 0 and is_old
+        return
+      }
+    }
+
+    panic("a run takes fewer operations than that")
+  })
+}
+
 test "a file that grows after it was read is saved as it was then" {
   with_files([("data/a", "first")], () => {
     set_peer("vault", :slow(10s))
