@@ -98,6 +98,12 @@ fn back_up_file(
     fail Problem.file_unreadable(e)
   }
 
+  // A write can leave the size and the time as they were, as one through a memory mapping does. If
+  // a second reading agrees with the first, the file held all of those bytes in between.
+  for chunk in listed.chunks {
+    _ = chunk.read_from(file) catch e { fail Problem.file_unreadable(e) }
+  }
+
   uploader.back_up(file, listed) catch problem {
     report.add(uploader.count(listed))
     fail problem
