@@ -162,6 +162,36 @@ test "a folder that can't be listed is enough to make the backup incomplete" {
   })
 }
 
+// That's so of a file with a damaged inode, and of a network mount that has gone away.
+fn make_lookup_fail(path: Str) {
+  main_host().edit_disk(disk => { disk.denied = [path] })
+}
+
+test "a name that can't be looked up doesn't keep the files beside it from being backed up" {
+  with_files([("data/a", "1"), ("data/bad", "2"), ("data/c", "3")], () => {
+    make_lookup_fail("data/bad")
+    run = back_up()
+    expect run.stderr
+      == "chunkup: bad: not backed up: access is denied\nchunkup: the backup is incomplete\n"
+    expect run.exit_code == 1 and Peers.files.keys() == ["a", "c"]
+  })
+}
+
+test "a folder that's renamed while the run lists files isn't missed without a word" {
+  with_files([("data/a/b", "1")], () => {
+    operation = each(1..=80)
+    (run, rename) = sim.pause_at_file_operation(
+      operation,
+      1m,
+      () => back_up(),
+      _ => main_host().run_function(() => io.rename("data/a", "data/c")),
+    )
+
+    if operation == 80 { expect rename is none }  // So no operation was left out.
+    expect run.exit_code == 1 or Peers.files.size == 1
+  })
+}
+
 test "every file is found, even if it's hidden, deep or oddly named" {
   names: List<Text> = [".a", ".git/b", "c/".repeat(40) + "d", "e\\ \"%2f\" é", "f\ng"]
   with_files([], () => {
