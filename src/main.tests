@@ -167,6 +167,10 @@ fn make_lookup_fail(path: Str) {
   main_host().edit_disk(disk => { disk.denied = [path] })
 }
 
+fn move(from: Str, to: Str) {
+  main_host().run_function(() => io.Folder.open_to_edit(".").rename(from, to))
+}
+
 test "a name that can't be looked up doesn't keep the files beside it from being backed up" {
   with_files([("data/a", "1"), ("data/bad", "2"), ("data/c", "3")], () => {
     make_lookup_fail("data/bad")
@@ -180,15 +184,52 @@ test "a name that can't be looked up doesn't keep the files beside it from being
 test "a folder that's renamed while the run lists files isn't missed without a word" {
   with_files([("data/a/b", "1")], () => {
     operation = each(1..=80)
-    (run, rename) = sim.pause_at_file_operation(
-      operation,
-      1m,
-      () => back_up(),
-      _ => main_host().run_function(() => io.rename("data/a", "data/c")),
-    )
+    (run, rename) =
+      sim.pause_at_file_operation(operation, 1m, () => back_up(), _ => move("data/a", "data/c"))
 
     if operation == 80 { expect rename is none }  // So no operation was left out.
     expect run.exit_code == 1 or Peers.files.size == 1
+  })
+}
+
+const tree: List<Text> = ["a", "b/c", "b/d/e", "b/f", "g"]
+
+test "trouble with one name leaves out only what's under it, and the run says so" {
+  troubled = each("a", "b", "b/c", "b/d", "b/d/e", "g")
+  is_moved = each(false, true)  // Or else it can't be looked up.
+  others = tree.filter(name => not name.starts_with(troubled))
+  with_files([], () => {
+    // Each run has the trouble one file operation later, until it would come after the last.
+    for operation in 1..1000 {
+      main_host().run_function(() => io.remove_tree("data"))
+      for name in tree { write_file("data/{name}", name) }
+      Peers.files.clear()
+
+      (run, trouble) = sim.pause_at_file_operation(
+        operation,
+        1m,
+        () => back_up(),
+        _ => {
+          if is_moved {
+            move("data/{troubled}", "data/moved")
+          } else {
+            make_lookup_fail("data/{troubled}")
+          }
+        },
+      )
+
+      main_host().edit_disk(disk => disk.denied.clear())
+      expect others.all(name => is_backed_up(name))
+      if Peers.files.size == tree.size {
+        expect run.exit_code == 0
+      } else {
+        expect run.exit_code == 1 and run.stderr.starts_with("chunkup: {troubled}")
+      }
+
+      if trouble is none { return }
+    }
+
+    panic("a run takes fewer operations than that")
   })
 }
 
