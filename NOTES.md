@@ -19,6 +19,7 @@
 - Every run reads every file twice and posts its manifest, even if nothing has changed.
 - A manifest's path is relative to the folder, so two folders need two server addresses, such as `/photos` and `/videos`. In a name that isn't UTF-8, each bad byte is sent as the character U+10FE00 plus that byte. So is each byte of such a character that's really in a name, so that no two names are sent alike.
 - A file that can't be read, changes under the run or has its manifest refused (400, 409, 413 or 422) is reported and left out, and the run goes on. A file that only grows after it was first read is saved as it was then. A change is missed only if it keeps the size and the time, and is undone and made again in step with the two readings.
+- A name that can't be looked up, or that's moved or deleted after it was listed, is reported and left out in the same way, with all that's under it. A run isn't a snapshot: it lists the folder twice before it reads any file, and what appears after that waits for the next run.
 - A timeout, a broken connection, an unreadable reply, a 408, a 429, a 5xx, or a 413 for a batch of several chunks is tried again, after waits that double from 1 s to 1 min, less a random part of up to half. The run stops after ten such failures with no progress, or at once for any other refusal. That includes a 413 for a query, or for a single chunk, where the user is told to lower `--chunk-size`.
 - A call times out only if it makes no progress for 2 minutes.
 - After a broken upload, the server is asked again before anything is resent. That, or a 413, halves the batch, and each good upload adds one chunk back.

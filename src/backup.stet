@@ -25,20 +25,18 @@ pub fn run(folder: io.Folder, average: Average, edit uploader: Uploader) -> Repo
 
   // A run reports no problem only if the server saved a manifest for every file that was found.
   claim if succeeds and result.is_complete() {
-    after io.Folder.walk returned entries {
+    after list_all returned entries {
       every entry in entries { is_dealt_with(entry) }
     }
   }
 
   // That would also be true of a run that never looked.
   claim if succeeds {
-    any io.Folder.walk(_, path) returned _ { path == "" }
+    (list_all returned _) and any io.Folder.list_names(_, path) returned _ { path == "" }
   }
 
   var report = Report {}
-  entries =
-    folder.walk(enter: _ => true, on_failure: (name, e) => report.leave_out(name, "{e.reason}"))
-
+  entries = list_all(folder, edit report)
   for at, entry in entries {
     invariant if report.is_complete() {
       every earlier in entries[..at] { is_dealt_with(earlier) }
@@ -60,6 +58,31 @@ pub fn run(folder: io.Folder, average: Average, edit uploader: Uploader) -> Repo
   }
 
   report
+}
+
+// Lists all that's below the folder, and reports each name that it can't look up or go into.
+// `Folder.walk` would drop a whole folder for one such name, and pass over one that was moved.
+fn list_all(folder: io.Folder, edit report: Report) -> List<io.Entry> fails io.Error {
+  var entries = List<io.Entry>(), seen = Set<Text>()
+
+  // The second pass finds what was moved into a folder that the first had already listed.
+  for _ in 0..2 {
+    var waiting = folder.list_names().reversed()
+    while waiting.pop() is some(name) {
+      is_new = seen.add(name)
+      {
+        stat = folder.stat(name) else fail folder.error(name, :missing)
+        if is_new { entries.push(io.Entry { name, stat }) }
+        if stat.kind is :folder {
+          waiting.append(folder.list_names(name).reversed().map(below => "{name}/{below}"))
+        }
+      } catch e {
+        if is_new { report.leave_out(name, "{e.reason}") }
+      }
+    }
+  }
+
+  entries
 }
 
 spec fn is_dealt_with(entry: io.Entry) -> Bool {

@@ -220,7 +220,10 @@ test "trouble with one name leaves out only what's under it, and the run says so
 
       main_host().edit_disk(disk => disk.denied.clear())
       expect others.all(name => is_backed_up(name))
-      if Peers.files.size == tree.size {
+
+      // What was moved may be saved under its new name, and also reported under its old one.
+      is_old_name_reported = is_moved and run.stderr.contains("no such file or folder")
+      if Peers.files.size == tree.size and not is_old_name_reported {
         expect run.exit_code == 0
       } else {
         expect run.exit_code == 1 and run.stderr.starts_with("chunkup: {troubled}")
