@@ -7,6 +7,7 @@ import random
 import subprocess
 import sys
 import threading
+import time
 
 sys.dont_write_bytecode = True
 import server
@@ -20,14 +21,28 @@ class UnreliableHandler(server.Handler):
     third_upload, killed = threading.Event(), threading.Event()
     max_body = None      # A larger request gets a 413 before it's read, as it does from a proxy.
     refusals = 0
+    busy_status = None   # The next request gets this and a Retry-After, and the link then breaks.
+    arrivals = []
 
     def do_POST(self):
-        if self.max_body and int(self.headers["Content-Length"]) > self.max_body:
+        self.arrivals.append(time.monotonic())
+        if self.busy_status:
+            self.ask_for_wait()
+        elif self.max_body and int(self.headers["Content-Length"]) > self.max_body:
             UnreliableHandler.refusals += 1
             self.close_connection = True
             self.reply(413)
         else:
             super().do_POST()
+
+    def ask_for_wait(self):
+        self.rfile.read(int(self.headers["Content-Length"]))
+        self.send_response(self.busy_status)
+        UnreliableHandler.busy_status = None
+        self.send_header("Retry-After", "3")
+        self.send_header("Content-Length", "100")
+        self.end_headers()
+        self.close_connection = True
 
     def read_body(self, size):
         body = super().read_body(min(size, self.breaks_after or size))
@@ -95,6 +110,14 @@ assert refused.returncode == 3 and "1048576 bytes, so lower --chunk-size" in ref
 assert UnreliableHandler.refusals == 1
 command += ["--chunk-size", "131072"]
 assert back_up() == MIB // 2
+
+# A server that asks for a wait gets it, even if the link breaks before the rest of its reply.
+for status in 429, 503:
+    UnreliableHandler.arrivals.clear()
+    UnreliableHandler.busy_status = status
+    back_up()
+    refused_at, retried_at, *_ = UnreliableHandler.arrivals
+    assert retried_at - refused_at >= 3, (status, retried_at - refused_at)
 
 # Each bad byte of a name that isn't UTF-8 is escaped, and no other name is sent the same way.
 (data / os.fsdecode(b"bad\xff")).write_bytes(b"one")
