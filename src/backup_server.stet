@@ -98,7 +98,11 @@ pub HttpServer is Server {
 
 // This uses `upload` for every call, because `send` would limit the time for the whole body.
 fn HttpServer.post<T: Json + Owned>(edit self, path: Url, content_type: Str, body: [u8]) -> T {
-  request = web.Request { method: "POST", headers: [("content-type", content_type)] }
+  request = web.Request {
+    method: "POST",
+    headers: [("content-type", content_type)],
+    truncate_body: true,  // A refusal and its Retry-After count even if its body breaks off.
+  }
 
   // `max_rate` counts from a request's start, but a slow link may deliver it at any time until it
   // ends. Only a wait from its end keeps the next one from arriving right behind it.
