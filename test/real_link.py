@@ -126,3 +126,8 @@ subprocess.run(command, check=True, stdout=subprocess.DEVNULL, timeout=60)
 assert b"".join(vault.restore("bad\U0010feff")) == b"one"
 escaped = "".join(chr(0x10FE00 + byte) for byte in "\U0010feff".encode())
 assert b"".join(vault.restore("bad" + escaped)) == b"two"
+
+# A name can be as long as the disk allows, and the sample server keeps it.
+(data / ("日" * 85)).write_bytes(b"three")
+subprocess.run(command, check=True, stdout=subprocess.DEVNULL, timeout=20)
+assert b"".join(vault.restore("日" * 85)) == b"three"
