@@ -8,7 +8,6 @@ import json
 import pathlib
 import re
 import sys
-import urllib.parse
 
 
 class Server(http.server.ThreadingHTTPServer):
@@ -30,7 +29,8 @@ class Server(http.server.ThreadingHTTPServer):
         return name
 
     def manifest_file(self, path):
-        return self.manifests / urllib.parse.quote(f"{path}.json", safe="")
+        # A path may be too long to be a file's name.
+        return self.manifests / f"{hashlib.sha256(path.encode()).hexdigest()}.json"
 
     def restore(self, path):
         """Yields the pieces of a file that was backed up."""
