@@ -4,6 +4,10 @@
 - **What does the server's API look like?** SPEC.md names three calls and gives none of their formats, so this program defines its own, in README.md. It has to be changed if there's already a server to match.
 - **What if the server loses a chunk that it had confirmed?** SPEC.md says that such a chunk is never sent again, so it isn't. The server is expected to refuse the manifest, and the user is then told to delete the journal.
 - **How is the server's rate known?** SPEC.md doesn't say, so the user gives it. The server can also slow a run with `Retry-After`.
+- **Should runs to two addresses on one host share its rate?** Today each has the whole of its `--rate`, so `/photos` and `/videos` at once send twice as much, as do two runs with different `--journal` folders. The second could be refused or made to take turns, but that would hold it back on a server that counts each address by itself.
+- **Should a second folder be refused at an address that already has one?** Today it's accepted, and a file with the same path replaces the other folder's backup without a warning. The journal could remember its folder, but then a folder that's moved or mounted elsewhere would need a way to say so.
+- **What about a manifest that never gets through?** It's one request, of about 110 bytes for each chunk, so 45 MB for a file of 100 GB, and every run sends it again. If the link always breaks sooner, or the server always gives it a 5xx, each run stops there with exit 3, and never reaches the later files. The run could go on to them, at the price of taking longer to give up on a dead link. Sending it in parts needs another API.
+- **Is it worth reading each file twice?** That's what stops a file from being saved half old and half new when a write leaves its size and time alone. It makes a run with nothing to send take 1.6 times as long, or up to twice if the disk is the limit.
 
 ## Rules that must always hold
 1. Joining the chunks that a file's manifest lists gives back the file exactly.
