@@ -541,6 +541,45 @@ test "the token goes with every request, and isn't logged or sent in the clear" 
   })
 }
 
+// ## One folder for each address
+
+fn with_two_folders(story: fn()) {
+  with_files([("photos/index.db", "one"), ("videos/index.db", "two")], story)
+}
+
+fn back_up_folder(arguments: Str) -> CommandResult {
+  run_command("{arguments} --server {peer_address("vault")}")
+}
+
+fn make_link(target: Path, at: Path) {
+  main_host().run_function(() => file_details.make_symlink(target, at))
+}
+
+test "a second folder is refused, and the first is known however it's spelled" {
+  other = peer_address("other")
+  with_two_folders(() => {
+    expect back_up_folder("photos").exit_code == 0
+
+    since = checkpoint()
+    refused = back_up_folder("videos")
+    expect Peers.files["index.db"] == "one".bytes and since.outgoing_calls("POST").is_empty()
+    expect refused == CommandResult {
+      exit_code: 2,
+      stderr: "chunkup: this address has the backup of /here/photos, so use another address, "
+        + "or --moved if this folder replaces that one\n",
+    }
+
+    make_link("photos", "link")
+    for spelling in ["./photos/", "link"] {
+      run = back_up_folder(spelling)
+      expect run.exit_code == 0
+      expect run.stdout.ends_with("Backed up 1 file: 0 bytes sent, 3 skipped\n")
+    }
+
+    expect run_command("videos --server {other}").exit_code == 0
+  })
+}
+
 // ## The request rate
 
 fn shortest_gap() -> Duration {
