@@ -580,6 +580,46 @@ test "a second folder is refused, and the first is known however it's spelled" {
   })
 }
 
+// Each way to name a folder, and the folder that it leads to.
+table Spelling | typed: Str   | folder: Str {
+  plain        | "a/b"        | "a/b"
+  absolute     | "/here/a/b/" | "a/b"
+  by_link      | "link"       | "a/b"
+  by_subfolder | "a/b/c/.."   | "a/b"
+  subfolder    | "link/c"     | "a/b/c"
+  parent       | "link/.."    | "a"
+  longer_name  | "a/b2"       | "a/b2"
+  same_name    | "b"          | "b"
+}
+
+data Attempt { spelling: Spelling, is_second_address: Bool }
+type Attempts = List<Attempt> where it.size <= 8
+
+test "each address only ever hears of the folder that it's for" (attempts: Attempts) {
+  addresses = [peer_address("vault"), peer_address("other")]
+  with_files([], () => {
+    for spelling in Spelling.all { write_file("{spelling.folder}/index.db", spelling.folder) }
+    make_link("a/b", "link")
+
+    var folders = Map<Text, Text>()  // By address.
+    for attempt in attempts {
+      address = addresses[if attempt.is_second_address { 1 } else { 0 }]
+      folder = attempt.spelling.folder
+      since = checkpoint()
+      run = run_command("{attempt.spelling.typed} --server {address}")
+
+      if folders.get(address) is some(remembered) and remembered != folder {
+        expect since.outgoing_calls("POST").is_empty()
+        expect run.exit_code == 2 and run.stdout == ""
+        expect run.stderr.contains(" /here/{remembered},")
+      } else {
+        expect run.exit_code == 0 and Peers.files["index.db"] == folder.bytes
+        folders[address] = folder
+      }
+    }
+  })
+}
+
 // ## The request rate
 
 fn shortest_gap() -> Duration {
