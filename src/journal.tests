@@ -44,3 +44,54 @@ test "only one run has the journal at a time" {
   _first = open("journal")
   expect open("journal") fails io.Error { reason: :busy, .. }
 }
+
+// ## The folder
+
+fn remember_in_new_run(folder: Str) {
+  var journal = open("journal")
+  journal.remember(folder)
+}
+
+test "the last folder survives a power cut, whatever its name" (first: Text, last: Text) {
+  remember_in_new_run(first)
+  record_in_new_run([Hash.of("a")])
+  remember_in_new_run(last)
+  Disk.restart(0)
+
+  journal = open("journal")
+  expect journal.folder == last and journal.confirmed == Set.of([Hash.of("a")])
+}
+
+test "a folder's name can't pass for another line" {
+  folder = each("/a\n{Hash.of("a")}\n", "/a\n{folder_line("/b")}", "/a b", "/a%20b", "/a\r")
+  remember_in_new_run(folder)
+
+  journal = open("journal")
+  expect journal.folder == folder and journal.confirmed.is_empty()
+}
+
+test "a folder's line that's torn or garbled leaves the folder before it" {
+  line = folder_line("/photos/2026")
+  at = each(0..line.size)
+  damaged: Text = each(line[..at], line[..at] + "x" + line[at + 1..])
+  io.save("journal", "{folder_line("/videos")}\n{damaged}")
+  expect open("journal").folder == "/videos"
+
+  remember_in_new_run("/music")
+  expect open("journal").folder == "/music"
+}
+
+test "a folder that a killed run left unsynced is synced by the next" {
+  io.save("journal", "")
+  io.open_to_write("journal").add("{folder_line("/photos")}\n")
+  remember_in_new_run("/photos")
+  Disk.restart(0)
+  expect io.read_text("journal") == "{folder_line("/photos")}\n"
+}
+
+test "a folder that couldn't be written down isn't remembered" {
+  remember_in_new_run("/photos")
+  if each(true, false) { Fs.free_bytes = 0 } else { Fs.failing_syncs = 1 }
+  expect remember_in_new_run("/videos") fails io.Error { .. }
+  expect open("journal").folder == "/photos"
+}
