@@ -5,7 +5,6 @@
 - **What if the server loses a chunk that it had confirmed?** SPEC.md says that such a chunk is never sent again, so it isn't. The server is expected to refuse the manifest, and the user is then told to delete the journal.
 - **How is the server's rate known?** SPEC.md doesn't say, so the user gives it. The server can also slow a run with `Retry-After`.
 - **Should runs to two addresses on one host share its rate?** Today each has the whole of its `--rate`, so `/photos` and `/videos` at once send twice as much, as do two runs with different `--journal` folders. The second could be refused or made to take turns, but that would hold it back on a server that counts each address by itself.
-- **Should a second folder be refused at an address that already has one?** Today it's accepted, and a file with the same path replaces the other folder's backup without a warning. The journal could remember its folder, but then a folder that's moved or mounted elsewhere would need a way to say so.
 - **What about a manifest that never gets through?** It's one request, of about 110 bytes for each chunk, so 45 MB for a file of 100 GB, and every run sends it again. If the link always breaks sooner, or the server always gives it a 5xx, each run stops there with exit 3, and never reaches the later files. The run could go on to them, at the price of taking longer to give up on a dead link. Sending it in parts needs another API.
 - **Is it worth reading each file twice?** That's what stops a file from being saved half old and half new when a write leaves its size and time alone. It makes a run with nothing to send take 1.6 times as long, or up to twice if the disk is the limit.
 
@@ -13,10 +12,11 @@
 1. Joining the chunks that a file's manifest lists gives back the file exactly.
 2. Every chunk is between the minimum and the maximum size, except that a file's last one may be smaller.
 3. The hash that was rolled up to a window equals the hash of just that window's bytes, so an edit changes only the chunks near it.
-4. A chunk that the journal records as confirmed is never sent again.
+4. A chunk that the journal records as confirmed is never sent again, also after `--moved`.
 5. A file's manifest is posted only after the server has confirmed every chunk in it.
 6. The server never gets requests faster than its rate.
 7. A run never reports success when a file wasn't backed up.
+8. No request is made for a folder other than the one that the journal remembers, unless the user gave `--moved`.
 
 ## Other rules
 - Only regular files are backed up, and only their paths and contents. Links, pipes and devices are passed over with a warning that doesn't change the exit code. Empty folders, modes, times and deletions aren't recorded.
@@ -29,4 +29,6 @@
 - After a broken upload, the server is asked again before anything is resent. That, or a 413, halves the batch, and each good upload adds one chunk back.
 - "Sent" counts each chunk that this run uploaded and had confirmed, once, without retries or headers. "Skipped" counts the files' other confirmed bytes, including repeated chunks.
 - A journal belongs to a server's address as it's written, apart from a closing slash, and not to a token. A second run with the same journal exits with 2, and doesn't wait.
+- A run sets its journal's folder once it has listed the folder, even an empty one, and that's on the disk before any request. A run that exits with 2 leaves the remembered folder as it was. That includes one that can't write the folder down, or can't find its absolute path, as on a Linux without /proc or for a path of 4,096 bytes or more.
+- A journal that has no folder, as one from an earlier release doesn't, takes that of its next run and keeps its chunks. A folder's line that's damaged is passed over, so the one before it counts, if there is one.
 - A run waits one request's interval before it begins, and from the end of each request to the start of the next. So the rate holds from one run to the next, and however long a request takes to arrive. It can't allow for one that arrives after the run gave up on it, or for another run that calls the same server by another address.

@@ -4,7 +4,7 @@ import printf
 import system
 import ./backup_server { Server }
 import ./chunker { Average }
-import ./journal
+import ./journal { Journal }
 import ./manifest { Manifest }
 import ./uploader { Problem, Totals, Uploader }
 
@@ -15,13 +15,15 @@ pub data Report {
   stopped_by: LogLine? = none,
 }
 
-// Goes on past a problem with one file, and stops at one that every file would meet.
-pub fn run(folder: io.Folder, average: Average, edit uploader: Uploader) -> Report fails io.Error {
+// Goes on past a problem with one file, and stops at one that every file would meet. The journal
+// is left with `real_path` as its folder, unless this fails.
+pub fn run(folder: io.Folder, real_path: Str, average: Average, take journal: Journal) -> Report
+    fails io.Error {
   // Each manifest that's posted is that of the file at its path, so no backup is spoiled.
   claim before Server.post_manifest(posted) { is_true_to_file(posted, folder, average) }
 
   // A write to a file would make `io.holds` false, and so excuse any manifest of it.
-  claim never uses files except [files.read, journal.Journal.record]
+  claim never uses files except [files.read, Journal.record, Journal.remember]
 
   // A run reports no problem only if the server saved a manifest for every file that was found.
   claim if succeeds and result.is_complete() {
@@ -37,6 +39,10 @@ pub fn run(folder: io.Folder, average: Average, edit uploader: Uploader) -> Repo
 
   var report = Report {}
   entries = list_all(folder, edit report)
+
+  // This comes after the listing, so that a folder that can't be listed isn't remembered.
+  journal.remember(real_path)
+  var uploader = Uploader.new(journal)
   for at, entry in entries {
     invariant if report.is_complete() {
       every earlier in entries[..at] { is_dealt_with(earlier) }

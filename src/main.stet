@@ -5,7 +5,9 @@ import cli
 import error
 import io
 import settings
+import system
 import tasks
+import unix { FileInfo }
 import web
 import ./backup { Report }
 import ./backup_server { HttpServer, Rate, Server }
@@ -22,6 +24,7 @@ data Options {
   journal: cli.File?,             // the folder for journals, in place of ~/.local/state/chunkup
   rate: Rate = 600,               // the most requests in a minute
   chunk_size: Average = 262_144,  // the average size of a chunk
+  moved: Bool,                    // this folder replaces the one that was backed up to this address
 }
 
 Options is cli.Cli {
@@ -65,16 +68,32 @@ fn open_journal(folder: Path, address: Str) -> Journal {
   }
 }
 
+// This asks about the open folder, since a link on the way to it may lead elsewhere by now.
+fn real_path(folder: io.Folder) -> Text {
+  match FileInfo.real_path_of(folder.handle) {
+    :ok(path) => path
+    :failed(reason) => fail error.other("can't find the absolute path of {folder.name}: {reason}")
+  }
+}
+
 // Fails only if the backup can't begin.
 fn run(options: Options) -> Report {
   server = configured_server(options)
   folder = io.Folder.open_to_read(options.folder.path())
   journals = if options.journal is some(named) { named.path() } else { default_journal_folder() }
-  var uploader = Uploader.new(open_journal(journals, options.server.text()))
+  journal = open_journal(journals, options.server.text())
+
+  path = real_path(folder)
+  if journal.folder is some(remembered) and remembered != path and not options.moved {
+    advice: LogLine = "use another address, or --moved if this folder replaces that one"
+    fail error.other(
+      "this address has the backup of {system.unquoted_line(remembered)}, so {advice}"
+    )
+  }
 
   // The run before this one may have made a request just now.
   _ = tasks.sleep(backup_server.request_interval(options.rate))
-  with Server = take server { backup.run(folder, options.chunk_size, edit uploader) }
+  with Server = take server { backup.run(folder, path, options.chunk_size, journal) }
 }
 
 fn main() -> u8 {

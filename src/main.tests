@@ -338,7 +338,7 @@ test "a file that's rewritten at any point of a run is never saved half old and 
     write_file("data/a", before)
     expect run_command(large_chunks).exit_code == 0
 
-    operation = each(1..=45)
+    operation = each(1..=60)
     (run, rewrite) = sim.pause_at_file_operation(
       operation,
       1m,
@@ -346,7 +346,7 @@ test "a file that's rewritten at any point of a run is never saved half old and 
       _ => write_file("data/a", after),
     )
 
-    if operation == 45 { expect rewrite is none }  // So no operation was left out.
+    if operation == 60 { expect rewrite is none }  // So no operation was left out.
     if run.exit_code == 0 {
       expect Peers.files["a"] == before or Peers.files["a"] == after
     } else {
@@ -372,7 +372,7 @@ test "a rewrite that keeps a file's size and time doesn't spoil its backup" {
   with_files([("data/a", before)], () => {
     expect run_command(large_chunks).exit_code == 0
 
-    operation = each(1..=45)
+    operation = each(1..=60)
     (_, rewrite) = sim.pause_at_file_operation(
       operation,
       1m,
@@ -380,7 +380,7 @@ test "a rewrite that keeps a file's size and time doesn't spoil its backup" {
       _ => write_keeping_time("data/a", after),
     )
 
-    if operation == 45 { expect rewrite is none }  // So no operation was left out.
+    if operation == 60 { expect rewrite is none }  // So no operation was left out.
     saved = Peers.files["a"]
     expect saved.starts_with("old") == saved.ends_with("old")
   })
@@ -514,7 +514,11 @@ test "the journal is in the state folder, and is named by the hash of the addres
   variables: [Str] = ["HOME=home", state]
   scenarios.run(main, autostart: false, settings: variables, files: [("data/a", "1")], () => {
     expect back_up(options).exit_code == 0
-    expect read_file("{folder}/{name}.journal") == "{codec.hex(sha256.sha256("1"))}\n"
+    expect read_file("{folder}/{name}.journal") == """
+      folder %2Fhere%2Fdata {codec.hex(sha256.sha256("/here/data"))}
+      {codec.hex(sha256.sha256("1"))}
+
+      """
   })
 }
 
@@ -580,6 +584,54 @@ test "a second folder is refused, and the first is known however it's spelled" {
   })
 }
 
+test "a folder that was renamed needs --moved once, and its old name is then refused" {
+  with_two_folders(() => {
+    expect back_up_folder("photos").exit_code == 0
+    move("photos", "pictures")
+    expect back_up_folder("pictures").exit_code == 2
+
+    since = checkpoint()
+    run = back_up_folder("pictures --moved")
+    expect run.exit_code == 0
+    expect run.stdout.ends_with("Backed up 1 file: 0 bytes sent, 3 skipped\n")
+    expect since.outgoing_calls("POST").size == 1
+    expect since.outgoing_calls("POST /manifests").size == 1
+
+    expect back_up_folder("pictures").exit_code == 0
+    write_file("photos/index.db", "new")
+    expect back_up_folder("photos").exit_code == 2
+  })
+}
+
+test "--moved takes no value, and excuses no other mistake" {
+  (arguments, complaint) = each(
+    ("pictures --server http://127.0.0.1:1 --journal j --moved", "pictures"),
+    ("photos/index.db --moved --server http://127.0.0.1:1 --journal j", "folder"),
+    ("--moved photos --journal j", "--server"),
+    ("photos --server ftp://127.0.0.1 --journal j --moved", "https"),
+    ("photos --server http://127.0.0.1:1 --journal j --moved=no", "--moved"),
+  )
+
+  with_two_folders(() => {
+    run = run_command(arguments)
+    expect run.exit_code == 2 and run.stdout == "" and run.stderr.contains(complaint)
+  })
+}
+
+test "a journal from before folders were remembered takes the next one, and keeps its chunks" {
+  name = codec.hex(sha256.sha256(peer_address("vault")))
+  hash = codec.hex(sha256.sha256("one"))
+  with_two_folders(() => {
+    Peers.chunks[hash] = copy "one".bytes
+    write_file("home/.local/state/chunkup/{name}.journal", "{hash}\n")
+
+    since = checkpoint()
+    expect back_up_folder(each("photos", "photos --moved")).exit_code == 0
+    expect back_up_folder("videos").exit_code == 2
+    expect since.outgoing_calls("POST").size == 1  // The manifest, with no query before it.
+  })
+}
+
 // Each way to name a folder, and the folder that it leads to.
 table Spelling | typed: Str   | folder: Str {
   plain        | "a/b"        | "a/b"
@@ -592,7 +644,7 @@ table Spelling | typed: Str   | folder: Str {
   same_name    | "b"          | "b"
 }
 
-data Attempt { spelling: Spelling, is_second_address: Bool }
+data Attempt { spelling: Spelling, is_second_address: Bool, is_moved: Bool }
 type Attempts = List<Attempt> where it.size <= 8
 
 test "each address only ever hears of the folder that it's for" (attempts: Attempts) {
@@ -605,10 +657,13 @@ test "each address only ever hears of the folder that it's for" (attempts: Attem
     for attempt in attempts {
       address = addresses[if attempt.is_second_address { 1 } else { 0 }]
       folder = attempt.spelling.folder
+      option = if attempt.is_moved { "--moved" } else { "" }
       since = checkpoint()
-      run = run_command("{attempt.spelling.typed} --server {address}")
+      run = run_command("{option} {attempt.spelling.typed} --server {address}")
 
-      if folders.get(address) is some(remembered) and remembered != folder {
+      if folders.get(address) is some(remembered)
+          and remembered != folder
+          and not attempt.is_moved {
         expect since.outgoing_calls("POST").is_empty()
         expect run.exit_code == 2 and run.stdout == ""
         expect run.stderr.contains(" /here/{remembered},")
@@ -617,6 +672,8 @@ test "each address only ever hears of the folder that it's for" (attempts: Attem
         folders[address] = folder
       }
     }
+
+    expect has_no_repeated_upload()
   })
 }
 
