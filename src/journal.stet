@@ -28,6 +28,9 @@ pub fn open(path: Path) -> Journal fails io.Error {
 
   // End a torn line, so that it doesn't spoil the next one.
   if log.size > 0 and log.file.read_exact(log.size - 1, 1) != "\n".bytes { log.add("\n") }
+
+  // A run that was killed may have left lines unsynced, and this one is about to rely on them.
+  log.sync()
   Journal { log, confirmed, folder }
 }
 
@@ -57,9 +60,8 @@ pub fn Journal.remember(edit self, folder: Str) fails io.Error {
   claim if succeeds { @folder == folder } else { @folder == old @folder }
   claim @confirmed == old @confirmed
 
-  if @folder != folder { @log.add("{folder_line(folder)}\n") }
-
-  // Even if the line was there, the run that added it may have been killed before its sync.
+  if @folder == folder { return }
+  @log.add("{folder_line(folder)}\n")
   @log.sync()
   @folder = folder
 }

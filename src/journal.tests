@@ -84,14 +84,23 @@ test "a folder's line that's torn or garbled leaves the folder before it" {
 test "a folder that a killed run left unsynced is synced by the next" {
   io.save("journal", "")
   io.open_to_write("journal").add("{folder_line("/photos")}\n")
-  remember_in_new_run("/photos")
+  expect open("journal").folder == "/photos"
   Disk.restart(0)
+  expect open("journal").folder == "/photos"
+}
+
+test "the same folder isn't written again" {
+  for _ in 0..2 { remember_in_new_run("/photos") }
   expect io.read_text("journal") == "{folder_line("/photos")}\n"
 }
 
 test "a folder that couldn't be written down isn't remembered" {
   remember_in_new_run("/photos")
-  if each(true, false) { Fs.free_bytes = 0 } else { Fs.failing_syncs = 1 }
-  expect remember_in_new_run("/videos") fails io.Error { .. }
+  {
+    var journal = open("journal")
+    if each(true, false) { Fs.free_bytes = 0 } else { Fs.failing_syncs = 1 }
+    expect journal.remember("/videos") fails io.Error { .. }
+  }
+
   expect open("journal").folder == "/photos"
 }

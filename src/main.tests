@@ -555,8 +555,15 @@ fn back_up_folder(arguments: Str) -> CommandResult {
   run_command("{arguments} --server {peer_address("vault")}")
 }
 
-fn make_link(target: Path, at: Path) {
-  main_host().run_function(() => file_details.make_symlink(target, at))
+fn point_link(link: Path, target: Path) {
+  main_host().run_function(() => {
+    io.remove(link)
+    file_details.make_symlink(target, link)
+  })
+}
+
+fn journal_file() -> Text {
+  "home/.local/state/chunkup/{codec.hex(sha256.sha256(peer_address("vault")))}.journal"
 }
 
 test "a second folder is refused, and the first is known however it's spelled" {
@@ -573,7 +580,7 @@ test "a second folder is refused, and the first is known however it's spelled" {
         + "or --moved if this folder replaces that one\n",
     }
 
-    make_link("photos", "link")
+    point_link("link", "photos")
     for spelling in ["./photos/", "link"] {
       run = back_up_folder(spelling)
       expect run.exit_code == 0
@@ -619,16 +626,114 @@ test "--moved takes no value, and excuses no other mistake" {
 }
 
 test "a journal from before folders were remembered takes the next one, and keeps its chunks" {
-  name = codec.hex(sha256.sha256(peer_address("vault")))
   hash = codec.hex(sha256.sha256("one"))
   with_two_folders(() => {
     Peers.chunks[hash] = copy "one".bytes
-    write_file("home/.local/state/chunkup/{name}.journal", "{hash}\n")
+    write_file(journal_file(), "{hash}\n")
 
     since = checkpoint()
     expect back_up_folder(each("photos", "photos --moved")).exit_code == 0
     expect back_up_folder("videos").exit_code == 2
     expect since.outgoing_calls("POST").size == 1  // The manifest, with no query before it.
+  })
+}
+
+test "an empty folder is remembered too, and deleting the journal forgets it" {
+  with_two_folders(() => {
+    remove_file("photos/index.db")
+    expect back_up_folder("photos").exit_code == 0 and back_up_folder("videos").exit_code == 2
+
+    remove_file(journal_file())
+    expect back_up_folder("videos").exit_code == 0
+  })
+}
+
+test "the folder outlasts a kill or a power cut during the first request" {
+  with_two_folders(() => {
+    is_moved = each(false, true)
+    if is_moved { expect back_up_folder("videos").exit_code == 0 }
+
+    set_peer("vault", :stall)
+    since = checkpoint()
+    option = if is_moved { "--moved" } else { "" }
+    _ = start_command("photos --server {peer_address("vault")} {option}")
+    wait_for(1m, () => since.outgoing_calls("POST").size > 0)
+    if each(true, false) { main_host().kill() } else { main_host().power_loss() }
+    main_host().start()
+
+    set_peer("vault", :ok)
+    expect back_up_folder("videos").exit_code == 2 and back_up_folder("photos").exit_code == 0
+  })
+}
+
+test "whatever fails, a run that makes a request has its folder remembered, and a 2 doesn't" {
+  with_two_folders(() => {
+    expect back_up_folder("photos").exit_code == 0
+
+    since = checkpoint()
+    run = simulate(() => back_up_folder("videos --moved"))
+    has_called = since.outgoing_calls("POST").size > 0
+
+    exit_codes = ["photos", "videos"].map(folder => back_up_folder(folder).exit_code)
+    expect exit_codes.sorted() == [0, 2]
+    if has_called { expect exit_codes == [2, 0] }
+    if run.exit_code == 2 { expect exit_codes == [0, 2] }
+  })
+}
+
+test "a run that exits with 2 at any point leaves the remembered folder as it was" {
+  is_first_run = each(false, true)
+  with_two_folders(() => {
+    // Each run loses its folder one file operation later, until that would come after the last.
+    for operation in 1..1000 {
+      main_host().run_function(() => io.remove_tree("home"))
+      if not is_first_run { expect back_up_folder("photos").exit_code == 0 }
+
+      (run, trouble) = sim.pause_at_file_operation(
+        operation,
+        1m,
+        () => back_up_folder("videos --moved"),
+        _ => make_lookup_fail("videos"),
+      )
+
+      main_host().edit_disk(disk => disk.denied.clear())
+      expect back_up_folder("photos").exit_code == if run.exit_code == 2 { 0 } else { 2 }
+      if trouble is none { return }
+    }
+
+    panic("a run takes fewer operations than that")
+  })
+}
+
+test "a link that's changed during a run doesn't let another folder in" {
+  with_two_folders(() => {
+    expect back_up_folder("photos").exit_code == 0
+    (first, second): (Path, Path) = each(("photos", "videos"), ("videos", "photos"))
+    for operation in 1..1000 {
+      point_link("link", first)
+      (_, change) = sim.pause_at_file_operation(
+        operation,
+        1m,
+        () => back_up_folder("link"),
+        _ => point_link("link", second),
+      )
+
+      expect Peers.files["index.db"] == "one".bytes
+      if change is none { return }
+    }
+
+    panic("a run takes fewer operations than that")
+  })
+}
+
+test "of two folders at once, only one is ever backed up" {
+  folders: [Str] = ["photos", "videos"]
+  with_two_folders(() => {
+    runs = simulate(only: [], () => tasks.map_index(2, at => back_up_folder(folders[at])))
+    expect runs.map(run => run.exit_code).sorted() == [0, 2] and Peers.chunks.size == 1
+    for at, run in runs {
+      expect back_up_folder(folders[at]).exit_code == run.exit_code
+    }
   })
 }
 
@@ -651,7 +756,7 @@ test "each address only ever hears of the folder that it's for" (attempts: Attem
   addresses = [peer_address("vault"), peer_address("other")]
   with_files([], () => {
     for spelling in Spelling.all { write_file("{spelling.folder}/index.db", spelling.folder) }
-    make_link("a/b", "link")
+    point_link("link", "a/b")
 
     var folders = Map<Text, Text>()  // By address.
     for attempt in attempts {
