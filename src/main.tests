@@ -27,6 +27,7 @@ shared type Vault {
   early_manifests: Int = 0,
   max_upload_bytes: Int? = none,
   mishaps: Map<Int, FakeResponse> = Map(),  // What the nth request gets, in place of its answer.
+  manifest_mishaps: Map<Text, FakeResponse> = Map(),  // The same, for each manifest of a path.
 }
 
 Vault is Peers {
@@ -68,6 +69,9 @@ fn Vault.store_chunks(edit self, request: PeerRequest) -> FakeResponse fails err
 }
 
 fn Vault.store_manifest(edit self, posted: json.Doc) -> FakeResponse fails json.Error {
+  path = posted.at("path").text()
+  if @manifest_mishaps.get(path) is some(mishap) { return mishap }
+
   var contents = List<u8>()
   for chunk in posted.at("chunks").items() {
     bytes = @chunks.get(chunk.at("hash").text()) else {
@@ -78,7 +82,6 @@ fn Vault.store_manifest(edit self, posted: json.Doc) -> FakeResponse fails json.
     contents.extend(bytes)
   }
 
-  path = posted.at("path").text()
   @files[path] = contents
   FakeResponse { body: json.object().put("saved", path).finish() }
 }
@@ -963,5 +966,30 @@ test "of two runs at once, one gives way" {
     expect runs.map(run => run.exit_code).sorted() == [0, 2]
     expect runs.any(run => run.stderr == "chunkup: another run is using this server\n")
     expect is_backed_up("a") and has_no_repeated_upload()
+  })
+}
+
+// ## Manifests that don't get through
+
+fn back_up_with_retries() -> CommandResult {
+  process = start_command(command())
+  exit_code = process.wait_for_exit(24h) else panic("the run doesn't end")
+  CommandResult { exit_code, stdout: process.stdout(), stderr: process.stderr() }
+}
+
+test "a manifest that never gets through is reported, and the next file is backed up" {
+  with_files([("data/a.img", "1"), ("data/b.txt", "2")], () => {
+    Peers.manifest_mishaps["a.img"] = FakeResponse { status: 500 }
+    expect back_up_with_retries() == CommandResult {
+      exit_code: 1,
+      stdout: "b.txt: 1 byte sent, 0 skipped\nBacked up 1 file: 2 bytes sent, 0 skipped\n",
+      stderr: """
+        chunkup: a.img: not backed up: the server responded with status 500
+        chunkup: the backup is incomplete
+
+        """,
+    }
+
+    expect Peers.files.keys() == ["b.txt"]
   })
 }
