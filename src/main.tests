@@ -993,3 +993,54 @@ test "a manifest that never gets through is reported, and the next file is backe
     expect Peers.files.keys() == ["b.txt"]
   })
 }
+
+// What becomes of a file: whether it's stuck, and how often its manifest is posted.
+table Fate     | is_stuck: Bool | posts: Int {
+  saved        | false          | 1
+  refused      | false          | 1
+  unreadable   | false          | 0
+  server_error | true           | 10
+  busy         | true           | 10
+  link_breaks  | true           | 10
+  sign_in_page | true           | 10
+}
+
+fn Fate.arrange(self, name: Str) {
+  write_file("data/{name}", name)
+  match self {
+    :saved => {}
+    :refused => Peers.manifest_mishaps[name] = FakeResponse { status: 422 }
+    :unreadable => main_host().run_function(() => file_details.chmod("data/{name}", 0))
+    :server_error => Peers.manifest_mishaps[name] = FakeResponse { status: 500 }
+    :busy => Peers.manifest_mishaps[name] = FakeResponse { status: 429 }
+    :link_breaks => Peers.manifest_mishaps[name] = FakeResponse { status: 0 }
+    :sign_in_page => Peers.manifest_mishaps[name] = FakeResponse { body: "<html>Sign in</html>" }
+  }
+}
+
+fn has_five_stuck_together(fates: [Fate]) -> Bool {
+  fates.split_where(fate => fate == :saved).any(part => part.count(fate => fate.is_stuck) >= 5)
+}
+
+test "a file costs later ones nothing, unless it's the fifth stuck since one was saved" (
+  fates: [Fate; 9],
+) {
+  with_files([], () => {
+    for at, fate in fates { fate.arrange("f{at}") }
+    since = checkpoint()
+    run = back_up_with_retries()
+
+    for at, fate in fates {
+      name = "f{at}"
+      is_reached = not has_five_stuck_together(fates[..at])
+      posts = since.outgoing_calls("POST /manifests").count(call => call.contains("\"{name}\""))
+      expect is_backed_up(name) == (is_reached and fate == :saved)
+      expect run.stderr.contains("{name}: not backed up") == (is_reached and fate != :saved)
+      expect posts == if is_reached { fate.posts } else { 0 }
+    }
+
+    is_complete = fates.all(fate => fate == :saved)
+    expect run.exit_code
+      == if has_five_stuck_together(fates) { 3 } else if is_complete { 0 } else { 1 }
+  })
+}
