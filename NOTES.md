@@ -5,7 +5,6 @@
 - **What if the server loses a chunk that it had confirmed?** SPEC.md says that such a chunk is never sent again, so it isn't. The server is expected to refuse the manifest, and the user is then told to delete the journal.
 - **How is the server's rate known?** SPEC.md doesn't say, so the user gives it. The server can also slow a run with `Retry-After`.
 - **Should runs to two addresses on one host share its rate?** Today each has the whole of its `--rate`, so `/photos` and `/videos` at once send twice as much, as do two runs with different `--journal` folders. The second could be refused or made to take turns, but that would hold it back on a server that counts each address by itself.
-- **What about a manifest that never gets through?** It's one request, of about 110 bytes for each chunk, so 45 MB for a file of 100 GB, and every run sends it again. If the link always breaks sooner, or the server always gives it a 5xx, each run stops there with exit 3, and never reaches the later files. The run could go on to them, at the price of taking longer to give up on a dead link. Sending it in parts needs another API.
 - **Is it worth reading each file twice?** That's what stops a file from being saved half old and half new when a write leaves its size and time alone. It makes a run with nothing to send take 1.6 times as long, or up to twice if the disk is the limit.
 
 ## Rules that must always hold
@@ -24,7 +23,7 @@
 - A manifest's path is relative to the folder, so two folders need two server addresses, such as `/photos` and `/videos`. In a name that isn't UTF-8, each bad byte is sent as the character U+10FE00 plus that byte. So is each byte of such a character that's really in a name, so that no two names are sent alike.
 - A file that can't be read, changes under the run or has its manifest refused (400, 409, 413 or 422) is reported and left out, and the run goes on. A file that only grows after it was first read is saved as it was then. A change is missed only if it keeps the size and the time, and is undone and made again in step with the two readings.
 - A name that can't be looked up, or that's moved or deleted after it was listed, is reported and left out in the same way, with all that's under it. A run isn't a snapshot: it lists the folder twice before it reads any file, and what appears after that waits for the next run.
-- A timeout, a broken connection, an unreadable reply, a 408, a 429, a 5xx, or a 413 for a batch of several chunks is tried again, after waits that double from 1 s to 1 min, less a random part of up to half. The run stops after ten such failures with no progress, or at once for any other refusal. That includes a 413 for a query, or for a single chunk, where the user is told to lower `--chunk-size`.
+- A timeout, a broken connection, an unreadable reply, a 408, a 429, a 5xx, or a 413 for a batch of several chunks is tried again, after waits that double from 1 s to 1 min, less a random part of up to half. After ten such failures with no progress, a query or an upload stops the run, and a manifest leaves out just its file, up to README.md's limit. Each manifest has ten tries of its own, with waits that start again from the shortest. Any other refusal stops the run at once. That includes a 413 for a query, or for a single chunk, where the user is told to lower `--chunk-size`.
 - A call times out only if it makes no progress for 2 minutes.
 - After a broken upload, the server is asked again before anything is resent. That, or a 413, halves the batch, and each good upload adds one chunk back.
 - "Sent" counts each chunk that this run uploaded and had confirmed, once, without retries or headers. "Skipped" counts the files' other confirmed bytes, including repeated chunks.

@@ -8,6 +8,9 @@ import ./journal { Journal }
 import ./manifest { Manifest }
 import ./uploader { Problem, Totals, Uploader }
 
+// The server is taken for dead once this many manifests are stuck, with none saved between them.
+const max_stuck_manifests = 5
+
 pub data Report {
   files_saved: Size = 0,
   has_left_out: Bool = false,  // A file or a folder couldn't be backed up.
@@ -42,7 +45,7 @@ pub fn run(folder: io.Folder, real_path: Str, average: Average, take journal: Jo
 
   // This comes after the listing, so that a folder that can't be listed isn't remembered.
   journal.remember(real_path)
-  var uploader = Uploader.new(journal)
+  var uploader = Uploader.new(journal), stuck_manifests = 0
   for at, entry in entries {
     invariant if report.is_complete() {
       every earlier in entries[..at] { is_dealt_with(earlier) }
@@ -60,7 +63,18 @@ pub fn run(folder: io.Folder, real_path: Str, average: Average, take journal: Jo
       }
 
       report.leave_out(entry.name, explain(problem))
+      if problem is :manifest_stuck(_) { stuck_manifests += 1 }
+      if stuck_manifests == max_stuck_manifests {
+        return Report {
+          ..report,
+          stopped_by: "{stuck_manifests} manifests in a row didn't get through",
+        }
+      }
+
+      continue
     }
+
+    stuck_manifests = 0
   }
 
   report
@@ -146,7 +160,7 @@ fn back_up_file(
 
 fn is_only_about_file(problem: Problem) -> Bool {
   match problem {
-    :file_unreadable(_) | :chunks_lost(_) => true
+    :file_unreadable(_) | :chunks_lost(_) | :manifest_stuck(_) => true
     :manifest_failed(failure) => failure is :rejected(400 | 413 | 422)
     :journal_unwritable(_) | :chunks_failed(_) | :chunk_too_large(_) => false
   }
@@ -158,7 +172,8 @@ fn explain(problem: Problem) -> LogLine {
     :journal_unwritable(e) => "can't add to the journal: {e}"
     :chunks_lost(journal) => "the server has lost chunks, so delete {journal} to send them again"
     :chunk_too_large(size) => "the server won't take a chunk of {size} bytes, so lower --chunk-size"
-    :chunks_failed(failure) | :manifest_failed(failure) => system.unquoted_line(failure.reason())
+    :chunks_failed(failure) | :manifest_failed(failure) | :manifest_stuck(failure) =>
+      system.unquoted_line(failure.reason())
   }
 }
 

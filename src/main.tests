@@ -926,21 +926,18 @@ test "a run gives up on a network that stays down, and the next carries on" {
   })
 }
 
+fn expect_ten_tries(tries: [Moment]) {
+  expect tries.size == 10
+  for at, longest in [1s, 2s, 4s, 8s, 16s, 32s, 1m, 1m, 1m] {
+    expect longest / 2 <= tries[at + 1] - tries[at] <= longest + 50ms
+  }
+}
+
 test "a call that keeps failing is tried ten times, after waits that grow from 1 s to 1 min" {
   with_files([("data/a", "1"), ("data/b", "2")], () => {
-    // The first failure is that of the query, or else of the manifest.
-    calls_before = each(0, 2)
-    for call in 1..=20 {
-      Peers.mishaps[calls_before + call] = FakeResponse { status: 500 }
-    }
-
+    for call in 1..=20 { Peers.mishaps[call] = FakeResponse { status: 500 } }
     expect back_up().exit_code == 3 and Peers.files.is_empty()
-
-    tries = Peers.arrivals[calls_before..]
-    expect tries.size == 10
-    for at, longest in [1s, 2s, 4s, 8s, 16s, 32s, 1m, 1m, 1m] {
-      expect longest / 2 <= tries[at + 1] - tries[at] <= longest + 50ms
-    }
+    expect_ten_tries(Peers.arrivals)
   })
 }
 
@@ -991,6 +988,88 @@ test "a manifest that never gets through is reported, and the next file is backe
     }
 
     expect Peers.files.keys() == ["b.txt"]
+  })
+}
+
+test "each manifest has ten tries of its own, and is reported with its last failure" {
+  with_files([("data/a", "1"), ("data/b", "2")], () => {
+    for name in ["a", "b"] { Peers.manifest_mishaps[name] = FakeResponse { status: 500 } }
+    Peers.mishaps[12] = FakeResponse { status: 502 }
+    run = back_up_with_retries()
+    expect run.exit_code == 1
+    expect run.stderr.starts_with("chunkup: a: not backed up: the server responded with status 502")
+
+    // Each file begins with a query and an upload.
+    expect_ten_tries(Peers.arrivals[2..12])
+    expect_ten_tries(Peers.arrivals[14..])
+  })
+}
+
+test "a wait that's asked for at a manifest's last try holds back the next file" {
+  with_files([("data/a", "1"), ("data/b", "2")], () => {
+    Peers.manifest_mishaps["a"] = FakeResponse { status: 429, headers: [("retry-after", "600")] }
+    expect back_up_with_retries().exit_code == 1 and is_backed_up("b")
+    expect shortest_gap() >= 100ms and Peers.arrivals[12] - Peers.arrivals[11] >= 10m
+  })
+}
+
+// Each of f1 to f9 holds its own digit, and its manifest gets a 500.
+fn with_nine_stuck_files(story: fn()) {
+  with_files([], () => {
+    for digit in 1..=9 {
+      write_file("data/f{digit}", "{digit}")
+      Peers.manifest_mishaps["f{digit}"] = FakeResponse { status: 500 }
+    }
+
+    story()
+  })
+}
+
+fn names_left_out(run: CommandResult) -> List<Text> {
+  run.stderr.lines()
+    .filter(line => line.contains(": not backed up: "))
+    .map(line => copy line.trim_prefix("chunkup: ").cut(':').0)
+}
+
+test "a manifest that's saved starts the count of stuck ones again" {
+  with_nine_stuck_files(() => {
+    _ = Peers.manifest_mishaps.swap_remove("f5")
+    since = checkpoint()
+    run = back_up_with_retries()
+    expect run.exit_code == 1 and Peers.files.keys() == ["f5"]
+    expect run.stdout.ends_with("Backed up 1 file: 9 bytes sent, 0 skipped\n")
+
+    expect names_left_out(run) == ["f1", "f2", "f3", "f4", "f6", "f7", "f8", "f9"]
+    for name in names_left_out(run) {
+      expect since.outgoing_calls("POST /manifests").count(call => call.contains("\"{name}\""))
+        == 10
+    }
+  })
+}
+
+test "a manifest that's refused neither counts as stuck nor starts the count again" {
+  with_nine_stuck_files(() => {
+    Peers.manifest_mishaps["f3"] = FakeResponse { status: each(400, 409) }
+    run = back_up_with_retries()
+    expect run.exit_code == 3 and run.stdout == "Backed up 0 files: 6 bytes sent, 0 skipped\n"
+    expect names_left_out(run) == ["f1", "f2", "f3", "f4", "f5", "f6"]
+
+    // Six queries and uploads, one refusal, and ten tries of each of the others.
+    expect Peers.arrivals.size == 6 + 6 + 1 + 50
+  })
+}
+
+test "a dead server stops a run with no chunks to send at its fifth file, even if that's the last" {
+  (files, exit_code) = each((4, 1), (5, 3), (6, 3))
+  with_files([], () => {
+    for at in 0..files { write_file("data/f{at}", "1") }
+    expect back_up().exit_code == 0
+
+    set_peer("vault", each(:down, :stall, :drop))
+    run = back_up_with_retries()
+    expect run.exit_code == exit_code and names_left_out(run).size == min(files, 5)
+    expect run.stderr.ends_with("stopped early: 5 manifests in a row didn't get through\n")
+      == (exit_code == 3)
   })
 }
 

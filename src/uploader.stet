@@ -8,7 +8,7 @@ import ./manifest { Chunk, Hash, Manifest }
 const max_query_size = 256
 const max_batch_size = 16
 
-// A run gives up after this many failed calls with no progress between them.
+// Chunks or a manifest are given up on after this many failed calls with no progress between them.
 const max_attempts = 10
 
 // Chunks in one upload.
@@ -18,8 +18,9 @@ pub type Problem =
   | file_unreadable(io.Error)
   | journal_unwritable(io.Error)
   | chunks_failed(Failure)
-  | chunk_too_large(size: Size)  // The server refuses it, even in a batch of its own.
-  | manifest_failed(Failure)
+  | chunk_too_large(size: Size)      // The server refuses it, even in a batch of its own.
+  | manifest_failed(Failure)         // It's no use trying again.
+  | manifest_stuck(last: Failure)    // It has used up its tries.
   | chunks_lost(journal_name: Text)  // The server lacks a chunk that it had confirmed.
 
 pub unique type Uploader {
@@ -229,7 +230,8 @@ fn post(manifest: Manifest) fails Problem {
       :timed_out | :canceled | :malformed => no_answer()
     }
 
-    if not (failure.is_temporary() and retries.wait()) { fail Problem.manifest_failed(failure) }
+    if not failure.is_temporary() { fail Problem.manifest_failed(failure) }
+    if not retries.wait() { fail Problem.manifest_stuck(failure) }
   }
 }
 
