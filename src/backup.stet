@@ -40,6 +40,10 @@ pub fn run(folder: io.Folder, real_path: Str, average: Average, take journal: Jo
     (list_all returned _) and any io.Folder.list_names(_, path) returned _ { path == "" }
   }
 
+  // The journal has this folder, and is given no other, before any request.
+  claim before Journal.remember(_, remembered) { remembered == real_path }
+  claim before Uploader.back_up(_, _, _) { Journal.remember returned _ }
+
   var report = Report {}
   entries = list_all(folder, edit report)
 

@@ -41,6 +41,20 @@ claim never uses Journal.record except [Uploader.back_up]
 // Every request is one of the Server's calls, and so waits for its turn.
 claim never uses network except [Server]
 
+// A backup is only of the folder that the journal has, if it has one, unless the user gave --moved.
+claim before backup.run(folder, path, _, journal) {
+  (any FileInfo.real_path_of(handle) returned :ok(found) {
+    handle == folder.handle and found == path
+  })
+    and (journal.folder is none
+      or journal.folder == path
+      or any cli.read<Options> returned options { options.moved })
+}
+
+// Nothing else can make a request or change the journal's folder.
+claim never uses Uploader.back_up except [backup.run]
+claim never uses Journal.remember except [backup.run]
+
 fn configured_server(options: Options) -> HttpServer {
   url = settings.parse_url(options.server.setting())
     else fail error.other("--server has to be an http or https address")
@@ -100,6 +114,9 @@ fn main() -> u8 {
   // If the command line asks for a backup, it exits with 0 just when that's complete.
   claim cli.read<Options> failed
     or (result == 0) == (any backup.run returned report { report.is_complete() })
+
+  // A run that can't begin doesn't replace the journal's folder.
+  claim if result == 2 { Journal.remember never returned _ }
 
   options = cli.read<Options>("chunkup") catch e { return cli.report(e) }
   report = run(options) catch e { return io.report(2, "chunkup: {e}") }
