@@ -131,3 +131,27 @@ assert b"".join(vault.restore("bad" + escaped)) == b"two"
 (data / ("日" * 85)).write_bytes(b"three")
 subprocess.run(command, check=True, stdout=subprocess.DEVNULL, timeout=20)
 assert b"".join(vault.restore("日" * 85)) == b"three"
+
+# A folder is known by its whole path, byte for byte, and --moved replaces it with no chunk sent.
+parent = pathlib.Path(*["long" * 50] * 10)
+parent.mkdir(parents=True)
+moved, other = (parent / os.fsdecode(name) for name in (b"new\n\xff", b"new\n\xfe"))
+data.rename(moved)
+other.mkdir()
+os.symlink(moved, "link")
+
+
+def run_with(*words):
+    """Returns the run, and how many requests it made."""
+    UnreliableHandler.arrivals.clear()
+    run = subprocess.run([command[0], *words, *command[2:]], capture_output=True, text=True, timeout=60)
+    return run, len(UnreliableHandler.arrivals)
+
+
+run, requests = run_with(moved)
+assert (run.returncode, run.stdout, requests) == (2, "", 0) and str(data.resolve()) in run.stderr, run
+for words in ["--moved", moved], ["link"]:
+    run, requests = run_with(*words)
+    assert run.returncode == 0 and requests == len(os.listdir(moved)), run  # Just the manifests.
+run, requests = run_with(other)
+assert (run.returncode, requests) == (2, 0) and str(parent.resolve()) in run.stderr, run
