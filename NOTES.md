@@ -1,11 +1,7 @@
 # Notes
 
 ## Open questions
-- **What does the server's API look like?** SPEC.md names three calls and gives none of their formats, so this program defines its own, in README.md. It has to be changed if there's already a server to match.
-- **What if the server loses a chunk that it had confirmed?** SPEC.md says that such a chunk is never sent again, so it isn't. The server is expected to refuse the manifest, and the user is then told to delete the journal.
-- **How is the server's rate known?** SPEC.md doesn't say, so the user gives it. The server can also slow a run with `Retry-After`.
-- **Should runs to two addresses on one host share its rate?** Today each has the whole of its `--rate`, so `/photos` and `/videos` at once send twice as much, as do two runs with different `--journal` folders. The second could be refused or made to take turns, but that would hold it back on a server that counts each address by itself.
-- **Is it worth reading each file twice?** That's what stops a file from being saved half old and half new when a write leaves its size and time alone. It makes a run with nothing to send take 1.6 times as long, or up to twice if the disk is the limit.
+None.
 
 ## Rules that must always hold
 1. Joining the chunks that a file's manifest lists gives back the file exactly.
@@ -24,10 +20,12 @@
 - A file that can't be read, changes under the run or has its manifest refused (400, 409, 413 or 422) is reported and left out, and the run goes on. A file that only grows after it was first read is saved as it was then. A change is missed only if it keeps the size and the time, and is undone and made again in step with the two readings.
 - A name that can't be looked up, or that's moved or deleted after it was listed, is reported and left out in the same way, with all that's under it. A run isn't a snapshot: it lists the folder twice before it reads any file, and what appears after that waits for the next run.
 - A timeout, a broken connection, an unreadable reply, a 408, a 429, a 5xx, or a 413 for a batch of several chunks is tried again, after waits that double from 1 s to 1 min, less a random part of up to half. After ten such failures with no progress, a query or an upload stops the run, and a manifest leaves out just its file, up to README.md's limit. Each manifest has ten tries of its own, with waits that start again from the shortest. Any other refusal stops the run at once. That includes a 413 for a query, or for a single chunk, where the user is told to lower `--chunk-size`.
+- A chunk that the server has lost isn't sent again until the journal is deleted. The server is expected to refuse the manifest, and the user is then told which journal to delete.
 - A call times out only if it makes no progress for 2 minutes.
 - After a broken upload, the server is asked again before anything is resent. That, or a 413, halves the batch, and each good upload adds one chunk back.
 - "Sent" counts each chunk that this run uploaded and had confirmed, once, without retries or headers. "Skipped" counts the files' other confirmed bytes, including repeated chunks.
 - A journal belongs to a server's address as it's written, apart from a closing slash, and not to a token. A second run with the same journal exits with 2, and doesn't wait.
 - A run sets its journal's folder once it has listed the folder, even an empty one, and that's on the disk before any request. A run that exits with 2 leaves the remembered folder as it was. That includes one that can't write the folder down, or can't find its absolute path, as on a Linux without /proc or for a path of 4,096 bytes or more.
-- A journal that has no folder, as one from an earlier release doesn't, takes that of its next run and keeps its chunks. A folder's line that's damaged is passed over, so the one before it counts, if there is one.
+- A journal that has no folder, such as one from an earlier release, takes that of its next run and keeps its chunks. A folder's line that's damaged is passed over, so the one before it counts, if there is one.
+- The user gives the rate, and it holds for one address and journal.
 - A run waits one request's interval before it begins, and from the end of each request to the start of the next. So the rate holds from one run to the next, and however long a request takes to arrive. It can't allow for one that arrives after the run gave up on it, or for another run that calls the same server by another address.
