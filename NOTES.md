@@ -11,11 +11,17 @@ None.
 5. A file's manifest is posted only after the server has confirmed every chunk in it.
 6. The server never gets requests faster than its rate.
 7. A run never reports success when a file wasn't backed up.
-8. No request is made for a folder other than the one that the journal remembers, unless the user gave `--moved`.
+8. A backup makes no request for a folder other than the one that the journal remembers, unless the user gave `--moved`.
+9. A restored file appears under its name only when it's whole and matches its manifest. Until then, whatever was there stays as it was, even through a kill or a power cut.
+10. Whatever the server says, a restore writes nothing outside its folder and the journals' folder.
+11. A restore never reports success when a file that was asked for wasn't restored.
+12. A restore replaces nothing but a regular file, and that only with `--replace`.
+13. A restore changes neither the journal's chunks nor its remembered folder.
+14. A restore's unfinished work is never backed up.
 
 ## Other rules
 - Only regular files are backed up, and only their paths and contents. Links, pipes and devices are passed over with a warning that doesn't change the exit code. Empty folders, modes, times and deletions aren't recorded.
-- Every run reads every file twice and posts its manifest, even if nothing has changed.
+- Every backup reads every file twice and posts its manifest, even if nothing has changed.
 - A manifest's path is relative to the folder, so two folders need two server addresses, such as `/photos` and `/videos`. In a name that isn't UTF-8, each bad byte is sent as the character U+10FE00 plus that byte. So is each byte of such a character that's really in a name, so that no two names are sent alike.
 - A file that can't be read, changes under the run or has its manifest refused (400, 409, 413 or 422) is reported and left out, and the run goes on. A file that only grows after it was first read is saved as it was then. A change is missed only if it keeps the size and the time, and is undone and made again in step with the two readings.
 - A name that can't be looked up, or that's moved or deleted after it was listed, is reported and left out in the same way, with all that's under it. A run isn't a snapshot: it lists the folder twice before it reads any file, and what appears after that waits for the next run.
@@ -25,7 +31,15 @@ None.
 - After a broken upload, the server is asked again before anything is resent. That, or a 413, halves the batch, and each good upload adds one chunk back.
 - "Sent" counts each chunk that this run uploaded and had confirmed, once, without retries or headers. "Skipped" counts the files' other confirmed bytes, including repeated chunks.
 - A journal belongs to a server's address as it's written, apart from a closing slash, and not to a token. A second run with the same journal exits with 2, and doesn't wait.
-- A run sets its journal's folder once it has listed the folder, even an empty one, and that's on the disk before any request. A run that exits with 2 leaves the remembered folder as it was. That includes one that can't write the folder down, or can't find its absolute path, as on a Linux without /proc or for a path of 4,096 bytes or more.
-- A journal that has no folder, such as one from an earlier release, takes that of its next run and keeps its chunks. A folder's line that's damaged is passed over, so the one before it counts, if there is one.
+- A backup sets its journal's folder once it has listed the folder, even an empty one, and that's on the disk before any request. A run that exits with 2 leaves the remembered folder as it was. That includes one that can't write the folder down, or can't find its absolute path, as on a Linux without /proc or for a path of 4,096 bytes or more.
+- A journal that has no folder, such as one from an earlier release, takes that of its next backup and keeps its chunks. A folder's line that's damaged is passed over, so the one before it counts, if there is one.
 - The user gives the rate, and it holds for one address and journal.
 - A run waits one request's interval before it begins, and from the end of each request to the start of the next. So the rate holds from one run to the next, and however long a request takes to arrive. It can't allow for one that arrives after the run gave up on it, or for another run that calls the same server by another address.
+
+### Restoring
+- The token, the rate, timeouts and the waits between tries are a backup's. A wrong chunk, another path's manifest and a list that isn't in rising order after `after` are unreadable replies. Nothing of such a reply is kept.
+- Each page of the list, each manifest and each batch of chunks has ten tries of its own. A broken or unreadable reply for chunks, or a 413, halves the batch, and each good one adds a chunk back. Any refusal but a 404 for a manifest or chunks, or a 413 for several chunks, stops the run.
+- The whole list is read before any file, also with `--only`.
+- A file that's left out for another reason neither counts among the five that use up their tries nor starts the count again.
+- "Fetched" counts each chunk that this run downloaded for a file, once, and "skipped" is the rest of its size. A file that isn't restored adds nothing to the totals.
+- After a kill or an outage, the next restore fetches at most one batch again. If the file's backup has changed meanwhile, what was fetched is reused as a replaced file's chunks are.
