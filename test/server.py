@@ -11,12 +11,15 @@ import sys
 
 
 class Server(http.server.ThreadingHTTPServer):
+    page_size = 1000  # The most paths in one reply.
+
     def __init__(self, folder, port, handler=None):
         super().__init__(("127.0.0.1", port), handler or Handler)
         self.chunks = pathlib.Path(folder, "chunks")
         self.manifests = pathlib.Path(folder, "manifests")
         self.chunks.mkdir(parents=True, exist_ok=True)
         self.manifests.mkdir(exist_ok=True)
+        self.paths = {json.loads(file.read_bytes())["path"] for file in self.manifests.glob("*.json")}
 
     def has(self, name):
         return re.fullmatch("[0-9a-f]{64}", name) and (self.chunks / name).exists()
@@ -31,6 +34,10 @@ class Server(http.server.ThreadingHTTPServer):
     def manifest_file(self, path):
         # A path may be too long to be a file's name.
         return self.manifests / f"{hashlib.sha256(path.encode()).hexdigest()}.json"
+
+    def paths_after(self, after):
+        # Python compares code points, which is the order of their bytes in UTF-8.
+        return [path for path in sorted(self.paths) if path > after][: self.page_size]
 
     def restore(self, path):
         """Yields the pieces of a file that was backed up."""
@@ -53,6 +60,12 @@ class Handler(http.server.BaseHTTPRequestHandler):
             self.reply(200, stored=[self.server.store(content) for content in self.files(body)])
         elif self.path == "/manifests":
             self.save_manifest(body)
+        elif self.path == "/manifests/list":
+            self.reply(200, paths=self.server.paths_after(json.loads(body)["after"]))
+        elif self.path == "/manifests/get":
+            self.send_manifest(json.loads(body)["path"])
+        elif self.path == "/chunks/get":
+            self.send_chunks(json.loads(body)["hashes"])
         else:
             self.reply(404)
 
@@ -67,13 +80,31 @@ class Handler(http.server.BaseHTTPRequestHandler):
         manifest = json.loads(body)
         if not all(self.server.has(chunk["hash"]) for chunk in manifest["chunks"]):
             return self.reply(409)
-        self.server.manifest_file(manifest["path"]).write_bytes(body)
+        file = self.server.manifest_file(manifest["path"])
+        draft = file.with_suffix(".draft")  # A restore may be reading the earlier one.
+        draft.write_bytes(body)
+        draft.replace(file)
+        self.server.paths.add(manifest["path"])
         self.reply(200, saved=manifest["path"])
 
+    def send_manifest(self, path):
+        file = self.server.manifest_file(path)
+        if not file.exists():
+            return self.reply(404)
+        self.send_body(200, "application/json", file.read_bytes())
+
+    def send_chunks(self, hashes):
+        if not all(map(self.server.has, hashes)):
+            return self.reply(404)
+        contents = b"".join((self.server.chunks / name).read_bytes() for name in hashes)
+        self.send_body(200, "application/octet-stream", contents)
+
     def reply(self, status, **fields):
-        body = json.dumps(fields).encode()
+        self.send_body(status, "application/json", json.dumps(fields).encode())
+
+    def send_body(self, status, content_type, body):
         self.send_response(status)
-        self.send_header("Content-Type", "application/json")
+        self.send_header("Content-Type", content_type)
         self.send_header("Content-Length", str(len(body)))
         self.end_headers()
         self.wfile.write(body)
