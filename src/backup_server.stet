@@ -1,12 +1,13 @@
-// The three calls to the backup server. Each is tried once, since what's worth sending again
-// depends on what the server has by then.
+// The calls to the backup server. Each is tried once, since what's worth sending again depends on
+// what the server has by then.
 import json { Json }
 import multipart
 import rate_limit
 import streams
+import system
 import tasks
 import web
-import ./manifest { Hash, Manifest }
+import ./manifest { Hash, Manifest, Unchecked }
 
 pub data Upload { hash: Hash, bytes: List<u8> }
 
@@ -14,6 +15,15 @@ pub port Server {
   find_held(hashes: [Hash]) within forever -> held(List<Hash>) | failed(Failure)
   upload(batch: [Upload]) within forever -> stored(List<Hash>) | failed(Failure)
   post_manifest(manifest: Manifest) within forever -> saved | failed(Failure)
+}
+
+// The calls that only read. Their replies are the server's word, and haven't been checked.
+pub port Archive {
+  list_paths(after: Str) within forever -> paths(List<Text>) | failed(Failure)
+  get_manifest(path: Str) within forever -> manifest(Unchecked) | failed(Failure)
+
+  // `size` is that of all the chunks together.
+  get_chunks(hashes: [Hash], size: Size) within forever -> bytes(List<u8>) | failed(Failure)
 }
 
 pub type Failure =
@@ -96,11 +106,60 @@ pub HttpServer is Server {
   }
 }
 
-// This uses `upload` for every call, because `send` would limit the time for the whole body.
+data PageRequest is Json { after: Text }
+data Page is Json { paths: List<Text> }
+data ManifestRequest is Json { path: Text }
+
+pub HttpServer is Archive {
+  fn list_paths(edit self, after: Str) -> Archive.list_paths {
+    request = json.encode(PageRequest { after })
+    reply = @download<Page>("/manifests/list", request) catch e { return :failed(e) }
+    :paths(reply.paths)
+  }
+
+  fn get_manifest(edit self, path: Str) -> Archive.get_manifest {
+    request = json.encode(ManifestRequest { path })
+    :manifest(@download<Unchecked>("/manifests/get", request) catch e { return :failed(e) })
+  }
+
+  fn get_chunks(edit self, hashes: [Hash], size: Size) -> Archive.get_chunks {
+    query = json.encode(Query { hashes: copy hashes })
+    response = @send("/chunks/get", "application/json", query, size) catch e { return :failed(e) }
+    if response.truncated { return :failed(unreadable()) }
+    :bytes(response.body)
+  }
+}
+
+const max_reply_size = 16 << 20
+
 fn HttpServer.post<T: Json + Owned>(edit self, path: Url, content_type: Str, body: [u8]) -> T {
+  parse<T>(@send(path, content_type, body, max_reply_size))
+}
+
+// A manifest grows with its file, so any limit would keep some backup from being restored.
+fn HttpServer.download<T: Json + Owned>(edit self, path: Url, request: Str) -> T {
+  parse<T>(@send(path, "application/json", request, system.no_limit))
+}
+
+fn parse<T: Json + Owned>(response: web.Response) -> T {
+  response.parse_json<T>() catch _ { fail unreadable() }
+}
+
+fn unreadable() -> Failure { :interrupted("the server's reply can't be read") }
+
+// This uses the client's `upload` for every call, because its `send` would limit the time for the
+// whole body.
+fn HttpServer.send(
+  edit self,
+  path: Url,
+  content_type: Str,
+  body: [u8],
+  max_body: Int,
+) -> web.Response {
   request = web.Request {
     method: "POST",
     headers: [("content-type", content_type)],
+    max_body,
     truncate_body: true,  // A refusal and its Retry-After count even if its body breaks off.
   }
 
@@ -112,8 +171,7 @@ fn HttpServer.post<T: Json + Owned>(edit self, path: Url, content_type: Str, bod
 
   :response(response) = sent else fail failure_without_response(sent)
   if not response.ok() { fail failure_for_status(response.status) }
-
-  response.parse_json<T>() catch _ { fail Failure.interrupted("the server's reply can't be read") }
+  response
 }
 
 fn failure_without_response(sent: web.SendResult) -> Failure {

@@ -44,3 +44,40 @@ test "failures that may pass are told from those that won't" {
   expect post_empty_file(web.reply(each(302, 401, 409))) is :failed(:rejected(_))
   expect post_empty_file(:not_sent(:tls_mismatch)) is :failed(:unusable(_))
 }
+
+test "a page of the list is asked for by the path before it" {
+  Http.replies = [web.reply(200, `{"paths": ["b", "c/d"]}`)]
+  with Archive = new_server() { expect Archive.list_paths("a") == :paths(["b", "c/d"]) }
+
+  expect Http.sent[0].url == "https://backup.example/ann/manifests/list"
+  expect Http.sent[0].body == `{"after":"a"}`.bytes
+}
+
+test "a reply with no list isn't taken for the end of one" {
+  Http.replies = [web.reply(200, each("<html>Sign in</html>", "", "\{}", `{"paths": null}`))]
+  with Archive = new_server() { expect Archive.list_paths("") is :failed(:interrupted(_)) }
+}
+
+test "a manifest is asked for by its path, and may be of any length" {
+  padding = " ".repeat(each(0, 17 << 20))
+  Http.replies = [web.reply(200, `{"path": "a", "size": -1, "chunks": []}` + padding)]
+  with Archive = new_server() {
+    expect Archive.get_manifest("a") == :manifest(Unchecked { path: "a", size: -1, chunks: [] })
+  }
+
+  expect Http.sent[0].url == "https://backup.example/ann/manifests/get"
+  expect Http.sent[0].body == `{"path":"a"}`.bytes
+}
+
+test "chunks come back as bytes, and no more than were expected" {
+  (a, b) = (Hash.of("a"), Hash.of("b"))
+  Http.replies = [web.reply(200, "ab"), web.reply(200, "abc"), web.reply(404, "no such chunk")]
+  with Archive = new_server() {
+    expect Archive.get_chunks([a, b], 2) == :bytes(['a', 'b'])
+    expect Archive.get_chunks([a, b], 2) is :failed(:interrupted(_))
+    expect Archive.get_chunks([a, b], 2) == :failed(:rejected(404))
+  }
+
+  expect Http.sent[0].url == "https://backup.example/ann/chunks/get"
+  expect Http.sent[0].body == "\{\"hashes\":[\"{a}\",\"{b}\"]}".bytes
+}

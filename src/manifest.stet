@@ -29,6 +29,11 @@ pub data Chunk { hash: Hash, offset: Size, size: Size }
 pub data Manifest { path: Text, size: Size, chunks: List<Chunk> }
 pub Manifest is Json
 
+// A manifest as a server sends it, whose numbers may be anything.
+pub data Unchecked { path: Text, size: Int, chunks: List<UncheckedChunk> }
+pub data UncheckedChunk { hash: Hash, offset: Int, size: Int }
+pub Unchecked is Json
+
 // The chunks follow one another, with no gap or overlap, from the start of the file to `end`.
 spec fn covers(chunks: [Chunk], end: Int) -> Bool {
   end == start_of(chunks, chunks.size)
