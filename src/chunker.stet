@@ -2,11 +2,16 @@
 // boundaries after an insertion move along with the bytes, and those chunks stay the same.
 import ./rolling_hash { direct_hash, window_size }
 
+const max_average = 16 << 20
+
 // The size that chunks aim for, in bytes. The smallest chunk has to hold a whole window.
-pub type Average = Int where 4 * window_size <= it <= 16 << 20
+pub type Average = Int where 4 * window_size <= it <= max_average
 
 pub fn min_size(average: Average) -> Size { average / 4 }
 pub fn max_size(average: Average) -> Size { average * 4 }
+
+// No backup makes a larger chunk, whatever its average.
+pub fn largest_size() -> Size { max_size(max_average) }
 
 // A window whose hash is below this ends a chunk. That tests the hash's high bits, which are the
 // only ones that depend on the whole window.

@@ -128,3 +128,57 @@ pub fn Chunk.read_from(self, file: io.File) -> List<u8> fails io.Error {
   if Hash.of(bytes) != @hash { fail file.error(:changed) }
   bytes
 }
+
+// Returns true if the file has the chunk's bytes at its offset.
+pub fn Chunk.is_in(self, file: io.File) -> Bool fails io.Error {
+  file.read_exact(@offset, @size) is some(bytes) and Hash.of(bytes) == @hash
+}
+
+// Returns true if the file is the one that the manifest lists, however that was cut.
+pub fn Manifest.matches(self, file: io.File) -> Bool fails io.Error {
+  claim never uses files except [files.read]
+  claim every contents: List<u8> {
+    if succeeds and io.holds(file.name, contents) {
+      result == (@size == contents.size and every chunk in @chunks { is_part_of(chunk, contents) })
+    }
+  }
+
+  if file.size() != @size { return false }
+  for chunk in @chunks {
+    if not chunk.is_in(file) { return false }
+  }
+
+  true
+}
+
+spec fn is_part_of(chunk: Chunk, contents: [u8]) -> Bool {
+  part = part_at(chunk, contents)
+  part.size == chunk.size and Hash.of(part) == chunk.hash
+}
+
+pub table Flaw    | message: LogLine {
+  misplaced_chunk | "its manifest's chunks don't run from 0 to its size"
+  oversized_chunk | "its manifest has a chunk that's larger than any backup makes"
+}
+
+pub fn Unchecked.check(self) -> Manifest fails Flaw {
+  // Its chunks leave no byte of the file unaccounted for, and none is above 64 MiB.
+  claim if succeeds { result.path == @path and result.size == @size }
+  claim if succeeds { covers(result.chunks, result.size) }
+  claim if succeeds {
+    result.chunks.size == @chunks.size and every at, chunk in result.chunks {
+      chunk.hash == @chunks[at].hash and chunk.size == @chunks[at].size and chunk.size <= 64 << 20
+    }
+  }
+
+  var chunks = List<Chunk>(), end: Size = 0
+  for chunk in @chunks {
+    if chunk.offset != end or chunk.size < 0 { fail Flaw.misplaced_chunk }
+    if chunk.size > chunker.largest_size() { fail Flaw.oversized_chunk }
+    chunks.push(Chunk { hash: chunk.hash, offset: end, size: chunk.size })
+    end += chunk.size
+  }
+
+  if end != @size { fail Flaw.misplaced_chunk }
+  Manifest { path: @path, size: end, chunks }
+}
