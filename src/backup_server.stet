@@ -1,5 +1,6 @@
 // The calls to the backup server. Each is tried once, since what's worth sending again depends on
 // what the server has by then.
+import backoff { Backoff }
 import json { Json }
 import multipart
 import rate_limit
@@ -41,6 +42,18 @@ pub fn Failure.reason(self) -> Text {
     :rejected(status) => "the server responded with status {status}"
   }
 }
+
+pub fn no_answer() -> Failure { :interrupted("the server didn't answer") }
+
+// Chunks or a manifest are given up on after this many failed calls with no progress between them.
+const max_attempts = 10
+
+pub fn new_retries() -> Backoff { Backoff.new(max_attempts, first_delay: 1s, max_delay: 1m) }
+
+pub const max_batch_size = 16
+
+// Chunks in one request.
+pub type BatchSize = Int where 1 <= it <= max_batch_size
 
 // Requests in a minute.
 pub type Rate = Int where 1 <= it <= 60_000

@@ -1,18 +1,12 @@
 // Gets one file at a time onto the server: first the chunks that it lacks, and then the manifest.
-import backoff { Backoff }
 import io
-import ./backup_server { Failure, Server, Upload }
+import ./backup_server {
+  BatchSize, Failure, Server, Upload, max_batch_size, new_retries, no_answer,
+}
 import ./journal { Journal }
 import ./manifest { Chunk, Hash, Manifest }
 
 const max_query_size = 256
-const max_batch_size = 16
-
-// Chunks or a manifest are given up on after this many failed calls with no progress between them.
-const max_attempts = 10
-
-// Chunks in one upload.
-type BatchSize = Int where 1 <= it <= max_batch_size
 
 pub type Problem =
   | file_unreadable(io.Error)
@@ -165,8 +159,6 @@ fn Uploader.confirm_all(edit self, file: io.File, chunks: [Chunk]) fails Problem
   }
 }
 
-fn new_retries() -> Backoff { Backoff.new(max_attempts, first_delay: 1s, max_delay: 1m) }
-
 type Outcome = done | failed(Failure)
 
 fn Uploader.ask(edit self, chunks: [Chunk]) -> Outcome fails Problem {
@@ -234,5 +226,3 @@ fn post(manifest: Manifest) fails Problem {
     if not retries.wait() { fail Problem.manifest_stuck(failure) }
   }
 }
-
-fn no_answer() -> Failure { :interrupted("the server didn't answer") }
