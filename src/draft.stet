@@ -1,0 +1,64 @@
+// A file that's being restored is written as a draft, which gets the file's name only when it's
+// whole. The draft is in a hidden work folder beside that name, so the two are on the same disk.
+//
+// A run holds a work folder's lock while it writes or removes it, since a restore with another
+// journal may be using the same folder.
+import io
+import ./manifest { Hash, Manifest }
+
+const private_file = 0o600
+const private_folder = 0o700
+
+const work_prefix = ".chunkup-unfinished-"
+
+// It's named by a hash, since the file's own name may already be as long as the disk allows.
+fn work_path(path: Str) -> Text {
+  (parent, some(name)) = path.cut_last('/') else return "{work_prefix}{Hash.of(path)}"
+  "{parent}/{work_prefix}{Hash.of(name)}"
+}
+
+pub unique type Draft { work: io.Folder, lock: io.Lock, name: Text, log: io.Appender }
+
+// Makes any missing folders above the file. Fails with `busy` if another run is restoring it.
+pub fn open(folder: io.Folder, listed: Manifest) -> Draft fails io.Error {
+  folder.make_folders(work_path(listed.path), mode: private_folder)
+  work = folder.subfolder(work_path(listed.path))
+  lock = work.lock(wait: 0s)
+
+  name = "draft"
+  var log = work.open_appender(name, wait: 0s, mode: private_file)
+  log.cut_to(0)
+  Draft { work, lock, name, log }
+}
+
+// This is only for reading.
+pub fn Draft.file(self) -> read io.File { @log.file }
+
+pub fn Draft.add(edit self, bytes: [u8]) fails io.Error { @log.add(bytes) }
+
+// Gives the draft its name, for good. Fails with `exists` if that's taken, and with `changed` if
+// the draft isn't the file that the manifest lists.
+pub fn Draft.publish(take self, folder: io.Folder, listed: Manifest) fails io.Error {
+  @log.sync()
+  if not listed.matches(@log.file) { fail @log.file.error(:changed) }
+  @work.rename_new(@name, listed.path, into: folder)
+}
+
+// Removes the work on the file at this path.
+pub fn discard(folder: io.Folder, path: Str) fails io.Error {
+  remove_if(folder, work_path(path), _ => true)
+}
+
+// The same, unless a later run could carry on from it.
+pub fn discard_if_empty(folder: io.Folder, path: Str) fails io.Error {
+  remove_if(folder, work_path(path), entry => entry.stat.size == 0)
+}
+
+// Removes a work folder, unless another run is using it or it has a draft that isn't useless.
+fn remove_if(folder: io.Folder, path: Str, is_useless: fn(io.Entry) -> Bool) fails io.Error {
+  if folder.stat(path)?.kind is not some(:folder) { return }
+
+  work = folder.subfolder(path)
+  _lock = work.lock(wait: 0s) catch io.Error { reason: :busy, .. } { return }
+  if work.list().all(entry => is_useless(entry)) { folder.remove_tree(path) }
+}

@@ -1,0 +1,67 @@
+import file_details
+import system { FakeDisk }
+import ./manifest { Chunk }
+
+with Fs, Disk, FileInfo, FileControl = FakeDisk.new()
+
+fn out() -> io.Folder { io.Folder.open_or_create("out") }
+
+fn manifest_of(path: Str, contents: [u8]) -> Manifest {
+  chunk = Chunk { hash: Hash.of(contents), offset: 0, size: contents.size }
+  Manifest { path, size: contents.size, chunks: [chunk] }
+}
+
+fn draft_with(listed: Manifest, contents: [u8]) -> Draft {
+  var draft = open(out(), listed)
+  draft.add(contents)
+  draft
+}
+
+fn restore(path: Str, contents: [u8]) {
+  listed = manifest_of(path, contents)
+  draft_with(listed, contents).publish(out(), listed)
+  discard(out(), path)
+}
+
+fn mode_of(path: Str) -> Int? { file_details.metadata_in(out(), path)?.mode }
+
+test "a draft becomes a private file in private folders, and leaves nothing else" {
+  path = "a/b/" + each("c", "c".repeat(255))
+  restore(path, "one")
+  Disk.restart(each(0..10))
+
+  expect out().read(path) == "one".bytes and out().list_names("a/b").size == 1
+  expect mode_of("a") == 0o700 and mode_of("a/b") == 0o700 and mode_of(path) == 0o600
+}
+
+test "a draft that isn't the manifest's file doesn't get its name" {
+  listed = manifest_of("a", "one")
+  expect draft_with(listed, each("", "on", "two", "one more"))
+    .publish(out(), listed) fails io.Error { reason: :changed, .. }
+  expect not out().exists("a")
+}
+
+test "a file that has taken the name meanwhile stays" {
+  listed = manifest_of("a", "one")
+  draft = draft_with(listed, "one")
+  out().save("a", "mine")
+  expect draft.publish(out(), listed) fails io.Error { reason: :exists, .. }
+  expect out().read("a") == "mine".bytes
+}
+
+test "a draft that's in use is neither opened nor removed by another run" {
+  listed = manifest_of("a", "one")
+  draft = draft_with(listed, "one")
+  expect open(out(), manifest_of("a", "two")) fails io.Error { reason: :busy, .. }
+  discard(out(), "a")
+
+  draft.publish(out(), listed)
+  expect out().read("a") == "one".bytes
+}
+
+test "work that was given up is kept only if it has something in it" {
+  (contents, names) = each(("", 0), ("o", 1))
+  _ = draft_with(manifest_of("a", "one"), contents)
+  discard_if_empty(out(), "a")
+  expect out().list_names().size == names
+}
