@@ -4,6 +4,7 @@ import printf
 import system
 import ./backup_server { Server }
 import ./chunker { Average }
+import ./draft
 import ./journal { Journal }
 import ./manifest { Manifest }
 import ./uploader { Problem, Totals, Uploader }
@@ -96,6 +97,14 @@ fn list_all(folder: io.Folder, edit report: Report) -> List<io.Entry> fails io.E
       is_new = seen.add(name)
       {
         stat = folder.stat(name) else fail folder.error(name, :missing)
+        if stat.kind is :folder and draft.is_work_path(name) {
+          if is_new {
+            warn(name, "passed over, since it's a restore's unfinished work")
+          }
+
+          continue
+        }
+
         if is_new { entries.push(io.Entry { name, stat }) }
         if stat.kind is :folder {
           waiting.append(folder.list_names(name).reversed().map(below => "{name}/{below}"))

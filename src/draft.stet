@@ -17,6 +17,12 @@ fn work_path(path: Str) -> Text {
   "{parent}/{work_prefix}{Hash.of(name)}"
 }
 
+// Returns true if a folder at this path is a work folder.
+pub fn is_work_path(path: Str) -> Bool {
+  (first, last) = path.cut_last('/')
+  (last else first).strip_prefix(work_prefix) is some(rest) and Hash.read(rest) is not none
+}
+
 pub unique type Draft { work: io.Folder, lock: io.Lock, name: Text, log: io.Appender }
 
 // Makes any missing folders above the file. Fails with `busy` if another run is restoring it.

@@ -258,6 +258,17 @@ test "a link is passed over, and never followed" {
   })
 }
 
+test "a restore's work folder is passed over, and nothing else with a name like it" {
+  work = ".chunkup-unfinished-{"0".repeat(64)}"
+  kept: List<Text> = [".chunkup-unfinished-0/a", "b/{work}", "c{work}/d"]
+  with_files([("data/{work}/draft", "1"), ("data/a/{work}/draft", "2")], () => {
+    for name in kept { write_file("data/{name}", name) }
+    run = back_up()
+    expect run.exit_code == 0 and Peers.files.keys() == kept
+    expect run.stderr.count("passed over, since it's a restore's unfinished work") == 2
+  })
+}
+
 test "a server that refuses the user stops the run" {
   with_files([("data/a", "1"), ("data/b", "2")], () => {
     set_peer("vault", :status(401))
