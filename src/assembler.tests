@@ -1,0 +1,52 @@
+import system { FakeDisk }
+import ./backup_server { Archive }
+import ./sample_data { noise }
+
+shared type FakeArchive { chunks: Map<Hash, List<u8>> = Map() }
+
+FakeArchive is Archive {
+  fn list_paths(self, _after: Str) -> Archive.list_paths { panic("only chunks are asked for") }
+  fn get_manifest(self, _path: Str) -> Archive.get_manifest { panic("only chunks are asked for") }
+
+  fn get_chunks(self, hashes: [Hash], _size: Size) -> Archive.get_chunks {
+    :bytes(hashes.flat_map(hash => @chunks[hash]))
+  }
+}
+
+with Archive = FakeArchive {}, Fs, Disk, FileInfo, FileControl = FakeDisk.new()
+
+fn file_with(contents: [u8]) -> io.File {
+  io.save("file", contents)
+  io.open("file")
+}
+
+fn backed_up(contents: [u8]) -> Manifest {
+  file = file_with(contents)
+  listed = manifest.describe(file, "a", 256)
+  for chunk in listed.chunks { Archive.chunks[chunk.hash] = chunk.read_from(file) }
+  listed
+}
+
+// Returns the bytes fetched, if the draft comes out right.
+fn assemble(listed: Manifest) -> Size {
+  var unfinished = draft.open(io.Folder.open_or_create("out"), listed)
+  var client = Downloader.new()
+  fetched = fill(edit unfinished, listed, edit client)
+  expect listed.matches(unfinished.file())
+  fetched
+}
+
+fn asked_for() -> List<Hash> { Archive.get_chunks.calls.flat_map(call => call.args.hashes) }
+
+test "a draft is filled with its file's chunks, in order" {
+  listed = backed_up(noise(1, each(0, 1, 20_000)))
+  expect assemble(listed) == listed.size
+  expect asked_for() == listed.chunks.map(chunk => chunk.hash)
+}
+
+test "a chunk that repeats is fetched once, in the same batch or a later one" {
+  part = noise(1, each(1000, 8000))
+  listed = backed_up(concat([part, List.filled(5000, u8(0)), part]))
+  expect assemble(listed) == Archive.chunks.values().sum(bytes => bytes.size) < listed.size
+  expect asked_for() == Archive.chunks.keys()
+}
