@@ -4,4 +4,4 @@ stet 55 sha384:26ddffcae810c9e652173bd82c143449b901fbec22662ef3d37be99e9c436ea6b
 limits src/main.stet
   may connect to $--server with CHUNKUP_TOKEN
   may read $1
-  may edit $--journal, $HOME/.local/state/chunkup, $XDG_STATE_HOME/chunkup
+  may edit $--restore, $--journal, $HOME/.local/state/chunkup, $XDG_STATE_HOME/chunkup

@@ -1,6 +1,9 @@
 // chunkup FOLDER --server URL
+// chunkup --restore FOLDER --server URL
 //
 // Reads the settings, opens the journal and connects the backup to the real server.
+part restore_command
+
 import cli
 import error
 import io
@@ -10,36 +13,41 @@ import tasks
 import unix { FileInfo }
 import web
 import ./backup { Report }
-import ./backup_server { HttpServer, Rate, Server }
+import ./backup_server { Archive, HttpServer, Rate, Server }
 import ./chunker { Average }
 import ./journal { Journal }
 import ./manifest { Hash }
+import ./restore
 import ./uploader { Uploader }
 
-// Backs up a folder, sending only the chunks that the server lacks. If CHUNKUP_TOKEN is set, it's
-// sent as a bearer token.
+// Backs up a folder, sending only the chunks that the server lacks, or restores one. If
+// CHUNKUP_TOKEN is set, it's sent as a bearer token.
 data Options {
-  folder: cli.File,
+  folder: cli.File?,
   server: cli.Setting,            // the backup server's address
   journal: cli.File?,             // the folder for journals, in place of ~/.local/state/chunkup
   rate: Rate = 600,               // the most requests in a minute
   chunk_size: Average = 262_144,  // the average size of a chunk
   moved: Bool,                    // this folder replaces the one that was backed up to this address
+  restore: cli.File?,             // restore the address's files into this folder
 }
+  where (folder is none) != (restore is none), "give one of FOLDER and --restore FOLDER",
+    restore is none or not moved, "--moved can't be used with --restore"
 
 Options is cli.Cli {
   folder as "FOLDER",
   server as "--server URL",
   journal as "--journal DIR",
-  chunk_size as "--chunk-size BYTES"
+  chunk_size as "--chunk-size BYTES",
+  restore as "--restore FOLDER"
 }
 
-// Nothing else can reach the server or add to the journal, so `back_up`'s claims cover every call.
+// Nothing else can upload or add to the journal, so `back_up`'s claims cover every call.
 claim never uses Server except [Uploader.back_up]
 claim never uses Journal.record except [Uploader.back_up]
 
-// Every request is one of the Server's calls, and so waits for its turn.
-claim never uses network except [Server]
+// Every request is one of these ports' calls, and so waits for its turn.
+claim never uses network except [Server, Archive]
 
 // A backup is only of the folder that the journal has, if it has one, unless the user gave --moved.
 claim before backup.run(folder, path, _, journal) {
@@ -51,7 +59,7 @@ claim before backup.run(folder, path, _, journal) {
       or any cli.read<Options> returned options { options.moved })
 }
 
-// Nothing else can make a request or change the journal's folder.
+// Nothing else can back a file up or change the journal's folder.
 claim never uses Uploader.back_up except [backup.run]
 claim never uses Journal.remember except [backup.run]
 
@@ -67,7 +75,8 @@ fn configured_server(options: Options) -> HttpServer {
   HttpServer.new(url, auth, options.rate)
 }
 
-fn default_journal_folder() -> Path {
+fn journal_folder(options: Options) -> Path {
+  if options.journal is some(named) { return named.path() }
   settings.path("XDG_STATE_HOME/chunkup")
     else settings.path("HOME/.local/state/chunkup")
     else fail error.other("HOME isn't set, so name a folder with --journal")
@@ -90,12 +99,14 @@ fn real_path(folder: io.Folder) -> Text {
   }
 }
 
+// The run before this one may have made a request just now.
+fn wait_for_turn(rate: Rate) { _ = tasks.sleep(backup_server.request_interval(rate)) }
+
 // Fails only if the backup can't begin.
-fn run(options: Options) -> Report {
+fn run(options: Options, source: Path) -> Report {
   server = configured_server(options)
-  folder = io.Folder.open_to_read(options.folder.path())
-  journals = if options.journal is some(named) { named.path() } else { default_journal_folder() }
-  journal = open_journal(journals, options.server.text())
+  folder = io.Folder.open_to_read(source)
+  journal = open_journal(journal_folder(options), options.server.text())
 
   path = real_path(folder)
   if journal.folder is some(remembered) and remembered != path and not options.moved {
@@ -105,21 +116,25 @@ fn run(options: Options) -> Report {
     )
   }
 
-  // The run before this one may have made a request just now.
-  _ = tasks.sleep(backup_server.request_interval(options.rate))
+  wait_for_turn(options.rate)
   with Server = take server { backup.run(folder, path, options.chunk_size, journal) }
 }
 
 fn main() -> u8 {
-  // If the command line asks for a backup, it exits with 0 just when that's complete.
+  // If the command line asks for a backup or a restore, it exits with 0 just when that's complete.
   claim cli.read<Options> failed
-    or (result == 0) == (any backup.run returned report { report.is_complete() })
+    or (result == 0)
+      == ((any backup.run returned report { report.is_complete() })
+        or (any restore.run returned report { report.is_complete() }))
 
   // A run that can't begin doesn't replace the journal's folder.
   claim if result == 2 { Journal.remember never returned _ }
 
   options = cli.read<Options>("chunkup") catch e { return cli.report(e) }
-  report = run(options) catch e { return io.report(2, "chunkup: {e}") }
+  if options.restore is some(destination) { return restore_command(options, destination.path()) }
+
+  source = options.folder else panic("the options have one folder or the other")
+  report = run(options, source.path()) catch e { return io.report(2, "chunkup: {e}") }
 
   Console.print(report.summary())
   if report.is_complete() { return 0 }

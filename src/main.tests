@@ -28,6 +28,8 @@ shared type Vault {
   max_upload_bytes: Int? = none,
   mishaps: Map<Int, FakeResponse> = Map(),  // What the nth request gets, in place of its answer.
   manifest_mishaps: Map<Text, FakeResponse> = Map(),  // The same, for each manifest of a path.
+  manifests: Map<Text, Text> = Map(),
+  downloads: List<List<Text>> = [],  // The hashes in each request for chunks.
 }
 
 Vault is Peers {
@@ -43,6 +45,9 @@ fn Vault.answer(edit self, request: PeerRequest) -> FakeResponse fails json.Erro
     ["POST", "chunks", "query"] => @answer_query(json.parse(request.body))
     ["POST", "chunks"] => @store_chunks(request)
     ["POST", "manifests"] => @store_manifest(json.parse(request.body))
+    ["POST", "manifests", "list"] => @list_paths(request.text_at("after"))
+    ["POST", "manifests", "get"] => @send_manifest(request.text_at("path"))
+    ["POST", "chunks", "get"] => @send_chunks(json.parse(request.body))
     else => FakeResponse { status: 404 }
   }
 }
@@ -83,7 +88,26 @@ fn Vault.store_manifest(edit self, posted: json.Doc) -> FakeResponse fails json.
   }
 
   @files[path] = contents
+  @manifests[path] = posted.root().json()
   FakeResponse { body: json.object().put("saved", path).finish() }
+}
+
+fn Vault.list_paths(self, after: Str) -> FakeResponse {
+  later = @manifests.keys().filter(path => path > after).sorted()
+  FakeResponse { body: json.object().put("paths", copy later.first_items(3)).finish() }
+}
+
+fn Vault.send_manifest(self, path: Str) -> FakeResponse {
+  if @manifest_mishaps.get(path) is some(mishap) { return mishap }
+  FakeResponse { body: @manifests.get(path) else return FakeResponse { status: 404 } }
+}
+
+fn Vault.send_chunks(edit self, query: json.Doc) -> FakeResponse fails json.Error {
+  hashes = query.at("hashes").decode<List<Text>>()
+  expect 1 <= hashes.size <= 16
+  @downloads.push(hashes)
+  if not hashes.all(hash => @chunks.has(hash)) { return FakeResponse { status: 404 } }
+  FakeResponse { binary_body: hashes.flat_map(hash => @chunks[hash]) }
 }
 
 with Peers = Vault {}

@@ -1,0 +1,132 @@
+// Restores each file that the server lists into a folder, and tells the user how it went.
+import io
+import printf
+import system
+import ./assembler
+import ./downloader { Downloader }
+import ./draft
+import ./manifest { Flaw, Manifest }
+
+// In bytes.
+pub data Totals { fetched: Size = 0, skipped: Size = 0 }
+
+pub data Report {
+  files_restored: Size = 0,  // This includes those that were already right.
+  has_left_out: Bool = false,
+  totals: Totals = Totals {},
+  stopped_by: LogLine? = none,
+}
+
+// Why a file is left out, though the server and the disk work.
+table Obstacle  | message: LogLine {
+  unsafe_path   | "its path isn't a plain one below the folder"
+  reserved_path | "its path has a name that's kept for unfinished work"
+  not_regular   | "something other than a regular file is there"
+  differs       | "a different file is there"
+}
+
+// Goes on past a problem with one file, and stops at one that every file would meet.
+pub fn run(folder: io.Folder) -> Report {
+  paths = downloader.list_paths() catch problem {
+    return Report { stopped_by: "can't list the files: {explain(problem)}" }
+  }
+
+  var report = Report {}, client = Downloader.new()
+  for path in paths {
+    totals = restore_file(folder, path, edit client) catch e {
+      match e {
+        Obstacle(obstacle) => report.leave_out(path, obstacle.message)
+        Flaw(flaw) => report.leave_out(path, flaw.message)
+        io.Error(error) => report.leave_out(path, "{error.reason}")
+        downloader.Problem(problem) => {
+          if problem is not :refused(:rejected(404)) {
+            return Report { ..report, stopped_by: explain(problem) }
+          }
+
+          report.leave_out(path, explain(problem))
+        }
+      }
+
+      continue
+    }
+
+    report.add(path, totals)
+  }
+
+  report
+}
+
+fn restore_file(folder: io.Folder, path: Str, edit client: Downloader) -> Totals {
+  check_path(path)
+  listed = downloader.get_manifest(path).check()
+
+  var fetched: Size = 0
+  existing = open_existing(folder, path)
+  if existing is not some(file) or not listed.matches(file) {
+    if existing is not none { fail Obstacle.differs }
+    fetched = write(folder, listed, edit client) catch e {
+      draft.discard_if_empty(folder, path) catch error { warn_of_leftover(path, error) }
+      fail e
+    }
+  }
+
+  draft.discard(folder, path) catch error { warn_of_leftover(path, error) }
+  Totals { fetched, skipped: listed.size - fetched }
+}
+
+// An `io.Folder` refuses to leave itself whatever the path, but this saves asking the server.
+fn check_path(path: Str) fails Obstacle {
+  // An escape that no backup sends could spell a slash, or another file's name.
+  if system.encode_file_name(path) is none { fail Obstacle.unsafe_path }
+
+  parts = path.split('/').list()
+  for at, part in parts {
+    if part is "" | "." | ".." { fail Obstacle.unsafe_path }
+    if at < parts.size - 1 and draft.is_work_path(part) { fail Obstacle.reserved_path }
+  }
+}
+
+fn open_existing(folder: io.Folder, path: Str) -> io.File? {
+  stat = try folder.stat(path)
+  if stat.kind is not :file { fail Obstacle.not_regular }
+  folder.open(path)
+}
+
+// Returns how many bytes it downloaded.
+fn write(folder: io.Folder, listed: Manifest, edit client: Downloader) -> Size {
+  var unfinished = draft.open(folder, listed)
+  fetched = assembler.fill(edit unfinished, listed, edit client)
+  unfinished.publish(folder, listed)
+  fetched
+}
+
+fn explain(problem: downloader.Problem) -> LogLine { system.unquoted_line(problem.reason()) }
+
+pub fn Report.is_complete(self) -> Bool {
+  @stopped_by is none and not @has_left_out and @files_restored > 0
+}
+
+fn Report.add(edit self, path: Str, totals: Totals) {
+  @files_restored += 1
+  @totals.fetched += totals.fetched
+  @totals.skipped += totals.skipped
+  Console.print("{printf.replace_control_chars(path)}: {describe_totals(totals)}")
+}
+
+fn Report.leave_out(edit self, path: Str, reason: LogLine) {
+  @has_left_out = true
+  Log.line("chunkup: {path}: not restored: {reason}")
+}
+
+fn warn_of_leftover(path: Str, error: io.Error) {
+  Log.line("chunkup: {path}: can't remove unfinished work: {error.reason}")
+}
+
+pub fn Report.summary(self) -> Text {
+  "Restored {@files_restored.with_noun("file", "files")}: {describe_totals(@totals)}"
+}
+
+fn describe_totals(totals: Totals) -> Text {
+  unit = if totals.fetched == 1 { "byte" } else { "bytes" }
+  "{totals.fetched.with_commas()} {unit} fetched, {totals.skipped.with_commas()} skipped"
+}
