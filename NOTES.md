@@ -39,6 +39,7 @@ None.
 ### Restoring
 - The token, the rate, timeouts and the waits between tries are a backup's. A wrong chunk, another path's manifest and a list that isn't in rising order after `after` are unreadable replies. Nothing of such a reply is kept.
 - Each page of the list, each manifest and each batch of chunks has ten tries of its own. A broken or unreadable reply for chunks, or a 413, halves the batch, and each good one adds a chunk back. Any refusal but a 404 for a manifest or chunks, or a 413 for several chunks, stops the run.
+- A path that escapes its bytes in a way that no backup does isn't restored.
 - The whole list is read before any file, also with `--only`.
 - A file that's left out for another reason neither counts among the five that use up their tries nor starts the count again.
 - "Fetched" counts each chunk that this run downloaded for a file, once, and "skipped" is the rest of its size. A file that isn't restored adds nothing to the totals.

@@ -7,6 +7,9 @@ import ./downloader { Downloader }
 import ./draft
 import ./manifest { Flaw, Manifest }
 
+// The server is taken for dead once this many files are stuck, with none restored between them.
+const max_stuck_files = 5
+
 // In bytes.
 pub data Totals { fetched: Size = 0, skipped: Size = 0 }
 
@@ -31,7 +34,7 @@ pub fn run(folder: io.Folder) -> Report {
     return Report { stopped_by: "can't list the files: {explain(problem)}" }
   }
 
-  var report = Report {}, client = Downloader.new()
+  var report = Report {}, client = Downloader.new(), stuck_files = 0
   for path in paths {
     totals = restore_file(folder, path, edit client) catch e {
       match e {
@@ -39,18 +42,24 @@ pub fn run(folder: io.Folder) -> Report {
         Flaw(flaw) => report.leave_out(path, flaw.message)
         io.Error(error) => report.leave_out(path, "{error.reason}")
         downloader.Problem(problem) => {
-          if problem is not :refused(:rejected(404)) {
+          if not is_only_about_file(problem) {
             return Report { ..report, stopped_by: explain(problem) }
           }
 
           report.leave_out(path, explain(problem))
+          if problem is :stuck(_) { stuck_files += 1 }
         }
+      }
+
+      if stuck_files == max_stuck_files {
+        return Report { ..report, stopped_by: "{stuck_files} files in a row didn't get through" }
       }
 
       continue
     }
 
     report.add(path, totals)
+    stuck_files = 0
   }
 
   report
@@ -76,7 +85,7 @@ fn restore_file(folder: io.Folder, path: Str, edit client: Downloader) -> Totals
 
 // An `io.Folder` refuses to leave itself whatever the path, but this saves asking the server.
 fn check_path(path: Str) fails Obstacle {
-  // An escape that no backup sends could spell a slash, or another file's name.
+  // An escape that no backup sends could be a second spelling of another file's name.
   if system.encode_file_name(path) is none { fail Obstacle.unsafe_path }
 
   parts = path.split('/').list()
@@ -98,6 +107,10 @@ fn write(folder: io.Folder, listed: Manifest, edit client: Downloader) -> Size {
   fetched = assembler.fill(edit unfinished, listed, edit client)
   unfinished.publish(folder, listed)
   fetched
+}
+
+fn is_only_about_file(problem: downloader.Problem) -> Bool {
+  problem is :stuck(_) | :refused(:rejected(404))
 }
 
 fn explain(problem: downloader.Problem) -> LogLine { system.unquoted_line(problem.reason()) }
