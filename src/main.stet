@@ -30,16 +30,19 @@ data Options {
   chunk_size: Average = 262_144,  // the average size of a chunk
   moved: Bool,                    // this folder replaces the one that was backed up to this address
   restore: cli.File?,             // restore the address's files into this folder
+  only: Text?,                    // restore just this file, or all that's under this folder
 }
   where (folder is none) != (restore is none), "give one of FOLDER and --restore FOLDER",
-    restore is none or not moved, "--moved can't be used with --restore"
+    restore is none or not moved, "--moved can't be used with --restore",
+    restore is not none or only is none, "--only needs --restore"
 
 Options is cli.Cli {
   folder as "FOLDER",
   server as "--server URL",
   journal as "--journal DIR",
   chunk_size as "--chunk-size BYTES",
-  restore as "--restore FOLDER"
+  restore as "--restore FOLDER",
+  only as "--only PATH"
 }
 
 // Nothing else can upload or add to the journal, so `back_up`'s claims cover every call.

@@ -10,6 +10,10 @@ import ./manifest { Flaw, Manifest }
 // The server is taken for dead once this many files are stuck, with none restored between them.
 const max_stuck_files = 5
 
+pub data Request {
+  only: Text? = none,  // A file or a folder, with no closing slash.
+}
+
 // In bytes.
 pub data Totals { fetched: Size = 0, skipped: Size = 0 }
 
@@ -29,13 +33,15 @@ table Obstacle  | message: LogLine {
 }
 
 // Goes on past a problem with one file, and stops at one that every file would meet.
-pub fn run(folder: io.Folder) -> Report {
+pub fn run(folder: io.Folder, request: Request) -> Report {
   paths = downloader.list_paths() catch problem {
     return Report { stopped_by: "can't list the files: {explain(problem)}" }
   }
 
   var report = Report {}, client = Downloader.new(), stuck_files = 0
   for path in paths {
+    if not request.includes(path) { continue }
+
     totals = restore_file(folder, path, edit client) catch e {
       match e {
         Obstacle(obstacle) => report.leave_out(path, obstacle.message)
@@ -63,6 +69,11 @@ pub fn run(folder: io.Folder) -> Report {
   }
 
   report
+}
+
+fn Request.includes(self, path: Str) -> Bool {
+  only = @only else return true
+  path.strip_prefix(only) is some(rest) and (rest.is_empty() or rest.starts_with("/"))
 }
 
 fn restore_file(folder: io.Folder, path: Str, edit client: Downloader) -> Totals {

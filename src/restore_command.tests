@@ -89,6 +89,28 @@ test "a file that differs is left out, and the user's other files stay" {
   })
 }
 
+test "--only takes a file or a folder by its whole name, and keeps the full paths" {
+  (only, names, summary): (Str, List<Text>, Str) = each(
+    (each("d", "d/"), ["d", "d/b.txt", "d/e"], "2 files: 5 bytes"),
+    (each("d/b.txt", "d/b.txt/"), ["d", "d/b.txt"], "1 file: 5 bytes"),
+    ("dd", ["dd"], "1 file: 4 bytes"),
+  )
+
+  with_four_files(() => {
+    run = restore_into("part --only {only}")
+    expect run.exit_code == 0 and names_in("part") == names
+    expect run.stdout.ends_with("Restored {summary} fetched, 0 skipped\n")
+  })
+}
+
+test "an --only that names nothing is reported" {
+  with_four_files(() => {
+    run = restore_into("part --only={each("a", "b.txt", "d/b", "/", "")}")
+    expect run.exit_code == 1 and run.stderr == "chunkup: found nothing to restore\n"
+    expect names_in("part").is_empty()
+  })
+}
+
 test "a server with no files is reported" {
   with_files([], () => {
     expect restore_into("out") == CommandResult {
@@ -103,6 +125,7 @@ test "a restore that can't begin says why" {
   (arguments, complaints): (Str, List<Text>) = each(
     ("--restore photos/index.db", ["index.db"]),
     ("--restore photos --moved", ["--moved", "--restore"]),
+    ("photos --only index.db", ["--only", "--restore"]),
     ("photos --restore out", ["FOLDER", "--restore"]),
     ("", ["FOLDER"]),
   )
