@@ -44,4 +44,5 @@ None.
 - A file that's left out for another reason neither counts among the five that use up their tries nor starts the count again.
 - "Fetched" counts each chunk that this run downloaded for a file, once, and "skipped" is the rest of its size. A file that isn't restored adds nothing to the totals.
 - After a kill or an outage, the next restore fetches at most one batch again. If the file's backup has changed meanwhile, what was fetched is reused as a replaced file's chunks are.
+- `--replace` keeps a file's read, write and execute bits, its group and its ACL, and its owner if the user may set that. It drops set-user-ID and set-group-ID bits, and other hard links keep the old contents. A file whose group matters and can't be kept isn't restored. Nor is one that can't be read, since it can't be compared.
 - Unfinished work is kept beside its file, in a folder named `.chunkup-unfinished-` and 64 hex digits. A backup passes over any folder with such a name, with a warning that doesn't change the exit code, and a path that leads through one isn't restored.

@@ -3,6 +3,7 @@
 //
 // A run holds a work folder's lock while it writes or removes it, since a restore with another
 // journal may be using the same folder.
+import file_details
 import io
 import ./manifest { Hash, Manifest }
 
@@ -42,12 +43,26 @@ pub fn Draft.file(self) -> read io.File { @log.file }
 
 pub fn Draft.add(edit self, bytes: [u8]) fails io.Error { @log.add(bytes) }
 
-// Gives the draft its name, for good. Fails with `exists` if that's taken, and with `changed` if
-// the draft isn't the file that the manifest lists.
+// Gives the draft its name, for good. Fails with `exists` if that's taken.
 pub fn Draft.publish(take self, folder: io.Folder, listed: Manifest) fails io.Error {
+  @finish(listed)
+  @work.rename_new(@name, listed.path, into: folder)
+}
+
+// Puts the draft in the place of a regular file, for good, and with that file's permissions.
+pub fn Draft.replace(take self, folder: io.Folder, listed: Manifest) fails io.Error {
+  @finish(listed)
+
+  // This is opened only now, since something else may have taken the name during the download.
+  replaced = folder.open(listed.path)
+  if not file_details.copy_permissions(replaced, @log.file) { fail replaced.error(:denied) }
+  @work.rename(@name, listed.path, into: folder)
+}
+
+// Fails with `changed` if the draft doesn't read back as the file that the manifest lists.
+fn Draft.finish(edit self, listed: Manifest) fails io.Error {
   @log.sync()
   if not listed.matches(@log.file) { fail @log.file.error(:changed) }
-  @work.rename_new(@name, listed.path, into: folder)
 }
 
 // Removes the work on the file at this path.

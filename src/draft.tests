@@ -41,6 +41,21 @@ test "a draft that isn't the manifest's file doesn't get its name" {
   expect not out().exists("a")
 }
 
+test "nor does it replace a file" {
+  listed = manifest_of("a", "one")
+  out().save("a", "mine")
+  expect draft_with(listed, "two").replace(out(), listed) fails io.Error { reason: :changed, .. }
+  expect out().read("a") == "mine".bytes
+}
+
+test "a file that's replaced keeps its permissions through a power cut" {
+  listed = manifest_of("a", "one")
+  out().save("a", "mine", mode: 0o750)
+  draft_with(listed, "one").replace(out(), listed)
+  Disk.restart(each(0..10))
+  expect out().read("a") == "one".bytes and mode_of("a") == 0o750
+}
+
 test "a file that has taken the name meanwhile stays" {
   listed = manifest_of("a", "one")
   draft = draft_with(listed, "one")

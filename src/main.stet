@@ -31,10 +31,12 @@ data Options {
   moved: Bool,                    // this folder replaces the one that was backed up to this address
   restore: cli.File?,             // restore the address's files into this folder
   only: Text?,                    // restore just this file, or all that's under this folder
+  replace: Bool,                  // restore a file even if a different one is there
 }
   where (folder is none) != (restore is none), "give one of FOLDER and --restore FOLDER",
     restore is none or not moved, "--moved can't be used with --restore",
-    restore is not none or only is none, "--only needs --restore"
+    restore is not none or only is none, "--only needs --restore",
+    restore is not none or not replace, "--replace needs --restore"
 
 Options is cli.Cli {
   folder as "FOLDER",

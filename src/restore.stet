@@ -12,6 +12,7 @@ const max_stuck_files = 5
 
 pub data Request {
   only: Text? = none,  // A file or a folder, with no closing slash.
+  may_replace: Bool = false,
 }
 
 // In bytes.
@@ -29,7 +30,7 @@ table Obstacle  | message: LogLine {
   unsafe_path   | "its path isn't a plain one below the folder"
   reserved_path | "its path has a name that's kept for unfinished work"
   not_regular   | "something other than a regular file is there"
-  differs       | "a different file is there"
+  differs       | "a different file is there, and only --replace replaces it"
 }
 
 // Goes on past a problem with one file, and stops at one that every file would meet.
@@ -42,7 +43,7 @@ pub fn run(folder: io.Folder, request: Request) -> Report {
   for path in paths {
     if not request.includes(path) { continue }
 
-    totals = restore_file(folder, path, edit client) catch e {
+    totals = restore_file(folder, path, request, edit client) catch e {
       match e {
         Obstacle(obstacle) => report.leave_out(path, obstacle.message)
         Flaw(flaw) => report.leave_out(path, flaw.message)
@@ -76,15 +77,15 @@ fn Request.includes(self, path: Str) -> Bool {
   path.strip_prefix(only) is some(rest) and (rest.is_empty() or rest.starts_with("/"))
 }
 
-fn restore_file(folder: io.Folder, path: Str, edit client: Downloader) -> Totals {
+fn restore_file(folder: io.Folder, path: Str, request: Request, edit client: Downloader) -> Totals {
   check_path(path)
   listed = downloader.get_manifest(path).check()
 
   var fetched: Size = 0
   existing = open_existing(folder, path)
   if existing is not some(file) or not listed.matches(file) {
-    if existing is not none { fail Obstacle.differs }
-    fetched = write(folder, listed, edit client) catch e {
+    if existing is not none and not request.may_replace { fail Obstacle.differs }
+    fetched = write(folder, listed, existing, edit client) catch e {
       draft.discard_if_empty(folder, path) catch error { warn_of_leftover(path, error) }
       fail e
     }
@@ -113,10 +114,20 @@ fn open_existing(folder: io.Folder, path: Str) -> io.File? {
 }
 
 // Returns how many bytes it downloaded.
-fn write(folder: io.Folder, listed: Manifest, edit client: Downloader) -> Size {
+fn write(
+  folder: io.Folder,
+  listed: Manifest,
+  take replaced: io.File?,
+  edit client: Downloader,
+) -> Size {
   var unfinished = draft.open(folder, listed)
   fetched = assembler.fill(edit unfinished, listed, edit client)
-  unfinished.publish(folder, listed)
+  if replaced is none {
+    unfinished.publish(folder, listed)
+  } else {
+    unfinished.replace(folder, listed)
+  }
+
   fetched
 }
 

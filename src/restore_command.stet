@@ -22,7 +22,11 @@ fn run_restore(options: Options, destination: Path) -> restore.Report {
   if not io.exists(destination) { io.make_private_folders(destination) }
   folder = io.Folder.open_to_edit(destination)
 
-  request = restore.Request { only: options.only.map(path => copy path.trim_suffix("/")) }
+  request = restore.Request {
+    only: options.only.map(path => copy path.trim_suffix("/")),
+    may_replace: options.replace,
+  }
+
   wait_for_turn(options.rate)
   with Archive = take server { restore.run(folder, request) }
 }

@@ -4,8 +4,8 @@ import file_details
 import json
 import sha256
 import server/scenarios {
-  CommandResult, FakeResponse, checkpoint, set_peer, Peers, main_host, peer_address, read_file,
-  read_file_bytes, run_command, start_command, write_file,
+  Behavior, set_peer_behavior, wait, CommandResult, FakeResponse, checkpoint, set_peer, Peers,
+  main_host, peer_address, read_file, read_file_bytes, run_command, start_command, write_file,
 }
 
 with scenarios
@@ -89,6 +89,62 @@ test "a file that differs is left out, and the user's other files stay" {
   })
 }
 
+test "--replace keeps a file's permissions, and leaves its other hard links alone" {
+  mode = each(0o644, 0o751, 0o400)
+  with_four_files(() => {
+    write_file("out/a.txt", "mine")
+    main_host().run_function(() => {
+      file_details.chmod("out/a.txt", mode)
+      file_details.make_hard_link("out/a.txt", "linked")
+    })
+
+    expect restore_into("out --replace").exit_code == 0 and is_restored("a.txt")
+    expect mode_of("out/a.txt") == mode and mode_of("out/dd") == 0o600
+    expect read_file("linked") == "mine"
+  })
+}
+
+type Intruder = folder | pipe | link | dead_link
+
+fn Intruder.put_at(self, path: Path) {
+  main_host().run_function(() => {
+    io.remove(path)
+    match self {
+      :folder => io.make_folders(path)
+      :pipe => file_details.make_pipe(path, 0o600)
+      :link => file_details.make_symlink("/here/data/a", path)
+      :dead_link => file_details.make_symlink("/here/nowhere", path)
+    }
+  })
+}
+
+test "nothing but a regular file is replaced, even if it comes during the download" {
+  intruder = each(Intruder.all)
+  with_backup([("a", "one")], () => {
+    write_file("out/a", "mine")
+    process = start_command(restore_words("out --replace"))
+    if each(false, true) {
+      set_peer_behavior("vault", Behavior { path: "/chunks/get", response: :slow(10s) })
+      wait(5s)
+    }
+
+    intruder.put_at("out/a")
+    before = main_host().run_function(() => io.stat_no_follow("out/a"))
+
+    expect process.wait_for_exit(1m) == 1 and process.stderr().contains("a: not restored")
+    expect main_host().run_function(() => io.stat_no_follow("out/a")) == before
+    expect read_file("nowhere") is none
+  })
+}
+
+test "a file that's in the place of a folder stays" {
+  with_four_files(() => {
+    write_file("out/d", "mine")
+    expect names_not_restored(restore_into("out --replace")) == ["d/b.txt", "d/e"]
+    expect read_file("out/d") == "mine" and is_restored("dd")
+  })
+}
+
 test "--only takes a file or a folder by its whole name, and keeps the full paths" {
   (only, names, summary): (Str, List<Text>, Str) = each(
     (each("d", "d/"), ["d", "d/b.txt", "d/e"], "2 files: 5 bytes"),
@@ -126,6 +182,7 @@ test "a restore that can't begin says why" {
     ("--restore photos/index.db", ["index.db"]),
     ("--restore photos --moved", ["--moved", "--restore"]),
     ("photos --only index.db", ["--only", "--restore"]),
+    ("photos --replace", ["--replace", "--restore"]),
     ("photos --restore out", ["FOLDER", "--restore"]),
     ("", ["FOLDER"]),
   )
