@@ -28,10 +28,10 @@ fn backed_up(contents: [u8]) -> Manifest {
 }
 
 // Returns the bytes fetched, if the draft comes out right.
-fn assemble(listed: Manifest) -> Size {
+fn assemble(listed: Manifest, sources: [io.File] = [], average: Average = 256) -> Size {
   var unfinished = draft.open(io.Folder.open_or_create("out"), listed)
   var client = Downloader.new()
-  fetched = fill(edit unfinished, listed, edit client)
+  fetched = fill(edit unfinished, listed, sources, average, edit client)
   expect listed.matches(unfinished.file())
   fetched
 }
@@ -49,4 +49,37 @@ test "a chunk that repeats is fetched once, in the same batch or a later one" {
   listed = backed_up(concat([part, List.filled(5000, u8(0)), part]))
   expect assemble(listed) == Archive.chunks.values().sum(bytes => bytes.size) < listed.size
   expect asked_for() == Archive.chunks.keys()
+}
+
+test "what a source has isn't fetched, whether it has shifted or is cut another way" {
+  contents = noise(1, 9000)
+  listed = backed_up(contents)
+  (source, fetched) = each(
+    (concat([contents[..4000], "new", contents[4000..]]), 516),  // The chunk that it lands in.
+    (contents + noise(2, 1000), 0),
+    (copy contents[listed.chunks[1].offset..], listed.chunks[0].size),
+    (noise(2, 9000), 9000),
+  )
+
+  expect assemble(listed, [file_with(source)]) == fetched
+  expect asked_for().sum(hash => Archive.chunks[hash].size) == fetched
+}
+
+// Replaces `size` bytes with `added` others.
+data Edit { at: u16, size: u8, added: u8 }
+
+test "any source and any chunk size give the right file" (edits: [Edit; 3], average: Average) {
+  contents = concat([noise(1, 3000), List.filled(3000, u8(0)), noise(1, 3000)])
+  listed = backed_up(contents)
+
+  var source = copy contents
+  for change in edits {
+    at = Int(change.at) % source.size
+    end = min(at + change.size, source.size)
+    source = concat([source[..at], noise(at, change.added), source[end..]])
+  }
+
+  fetched = assemble(listed, [file_with(source)], average)
+  expect fetched == Set.of(asked_for()).keys().sum(hash => Archive.chunks[hash].size)
+  expect fetched == asked_for().sum(hash => Archive.chunks[hash].size)
 }

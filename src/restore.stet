@@ -3,6 +3,7 @@ import io
 import printf
 import system
 import ./assembler
+import ./chunker { Average }
 import ./downloader { Downloader }
 import ./draft
 import ./manifest { Flaw, Manifest }
@@ -11,8 +12,9 @@ import ./manifest { Flaw, Manifest }
 const max_stuck_files = 5
 
 pub data Request {
-  only: Text? = none,  // A file or a folder, with no closing slash.
-  may_replace: Bool = false,
+  only: Text?,  // A file or a folder, with no closing slash.
+  may_replace: Bool,
+  average: Average,  // The backup's, if the user knows it.
 }
 
 // In bytes.
@@ -85,7 +87,7 @@ fn restore_file(folder: io.Folder, path: Str, request: Request, edit client: Dow
   existing = open_existing(folder, path)
   if existing is not some(file) or not listed.matches(file) {
     if existing is not none and not request.may_replace { fail Obstacle.differs }
-    fetched = write(folder, listed, existing, edit client) catch e {
+    fetched = write(folder, listed, existing, request, edit client) catch e {
       draft.discard_if_empty(folder, path) catch error { warn_of_leftover(path, error) }
       fail e
     }
@@ -117,17 +119,16 @@ fn open_existing(folder: io.Folder, path: Str) -> io.File? {
 fn write(
   folder: io.Folder,
   listed: Manifest,
-  take replaced: io.File?,
+  take existing: io.File?,
+  request: Request,
   edit client: Downloader,
 ) -> Size {
-  var unfinished = draft.open(folder, listed)
-  fetched = assembler.fill(edit unfinished, listed, edit client)
-  if replaced is none {
-    unfinished.publish(folder, listed)
-  } else {
-    unfinished.replace(folder, listed)
-  }
+  var unfinished = draft.open(folder, listed), sources = List<io.File>()
+  is_new = existing is none
+  if take existing is some(file) { sources.push(file) }
 
+  fetched = assembler.fill(edit unfinished, listed, sources, request.average, edit client)
+  if is_new { unfinished.publish(folder, listed) } else { unfinished.replace(folder, listed) }
   fetched
 }
 

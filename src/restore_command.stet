@@ -25,6 +25,7 @@ fn run_restore(options: Options, destination: Path) -> restore.Report {
   request = restore.Request {
     only: options.only.map(path => copy path.trim_suffix("/")),
     may_replace: options.replace,
+    average: options.chunk_size,
   }
 
   wait_for_turn(options.rate)

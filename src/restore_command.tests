@@ -7,6 +7,7 @@ import server/scenarios {
   Behavior, set_peer_behavior, wait, CommandResult, FakeResponse, checkpoint, set_peer, Peers,
   main_host, peer_address, read_file, read_file_bytes, run_command, start_command, write_file,
 }
+import ./sample_data { noise }
 
 with scenarios
 with Peers = Vault {}
@@ -101,6 +102,25 @@ test "--replace keeps a file's permissions, and leaves its other hard links alon
     expect restore_into("out --replace").exit_code == 0 and is_restored("a.txt")
     expect mode_of("out/a.txt") == mode and mode_of("out/dd") == 0o600
     expect read_file("linked") == "mine"
+  })
+}
+
+test "--replace fetches only what the edited file lacks, given the backup's chunk size" {
+  original = noise(1, 9000)
+  edited = concat([original[..4000], "new", original[4000..]])
+  with_backup([("disk.img", original), ("zeros", List.filled(3072, u8(0)))], () => {
+    write_file("out/disk.img", edited)
+    run = restore_into("out --chunk-size 256")
+    expect run.exit_code == 1 and names_not_restored(run) == ["disk.img"]
+    expect run.stdout.starts_with("zeros: 1,024 bytes fetched, 2,048 skipped\n")
+    expect read_file_bytes("out/disk.img") == edited
+
+    // The edit is in the chunk of 516 bytes at 3,880. With another size, what has shifted is
+    // missed.
+    (size, totals) = each((256, "516 bytes fetched, 8,484"), (8192, "5,120 bytes fetched, 3,880"))
+    replacing = restore_into("out --replace --chunk-size {size}")
+    expect replacing.exit_code == 0 and is_restored("disk.img")
+    expect replacing.stdout.starts_with("disk.img: {totals} skipped\n")
   })
 }
 
