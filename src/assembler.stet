@@ -17,16 +17,19 @@ pub fn fill(
   average: Average,
   edit downloader: Downloader,
 ) -> Size fails io.Error | downloader.Problem {
-  var places = find_in(sources, listed.chunks, average)
-  missing = without_repeats(listed.chunks.filter(chunk => not places.has(chunk.hash)))
+  wanted = listed.chunks[draft.chunks_kept..]
+  var places = find_in(sources, wanted, average)
+  for chunk in listed.chunks[..draft.chunks_kept] { places[chunk.hash] = :in_draft(chunk.offset) }
+  missing = without_repeats(wanted.filter(chunk => not places.has(chunk.hash)))
 
   var batch = List<List<u8>>(), used = 0  // `batch` has the next of `missing`, last first.
-  for chunk in listed.chunks {
+  for chunk in wanted {
     bytes = match places.get(chunk.hash) {
       some(:in_draft(offset)) => Chunk { ..chunk, offset }.read_from(draft.file())
       some(:in_source(index, offset)) => Chunk { ..chunk, offset }.read_from(sources[index])
       none => {
         if batch.is_empty() {
+          draft.sync()  // So even a power cut costs only the batch that's under way.
           batch = downloader.get_batch(missing[used..])
           batch.reverse()
         }

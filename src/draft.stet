@@ -1,16 +1,20 @@
 // A file that's being restored is written as a draft, which gets the file's name only when it's
 // whole. The draft is in a hidden work folder beside that name, so the two are on the same disk.
+// Each version of the file's backup has a draft of its own there, which stays if a run is cut
+// short.
 //
 // A run holds a work folder's lock while it writes or removes it, since a restore with another
 // journal may be using the same folder.
 import file_details
 import io
+import json
 import ./manifest { Hash, Manifest }
 
 const private_file = 0o600
 const private_folder = 0o700
 
 const work_prefix = ".chunkup-unfinished-"
+const finished_name = "finished"
 
 // It's named by a hash, since the file's own name may already be as long as the disk allows.
 fn work_path(path: Str) -> Text {
@@ -24,24 +28,50 @@ pub fn is_work_path(path: Str) -> Bool {
   (last else first).strip_prefix(work_prefix) is some(rest) and Hash.read(rest) is not none
 }
 
-pub unique type Draft { work: io.Folder, lock: io.Lock, name: Text, log: io.Appender }
+pub unique type Draft {
+  work: io.Folder,
+  lock: io.Lock,
+  name: Text,
+  log: io.Appender,
+  pub readonly chunks_kept: Size,  // It began with this many of the manifest's chunks.
+}
 
-// Makes any missing folders above the file. Fails with `busy` if another run is restoring it.
+// Carries on from an earlier run's draft, as far as that's right. Makes any missing folders above
+// the file. Fails with `busy` if another run is restoring it.
 pub fn open(folder: io.Folder, listed: Manifest) -> Draft fails io.Error {
   folder.make_folders(work_path(listed.path), mode: private_folder)
   work = folder.subfolder(work_path(listed.path))
   lock = work.lock(wait: 0s)
 
-  name = "draft"
+  name = Hash.of(json.encode(listed)).text()
   var log = work.open_appender(name, wait: 0s, mode: private_file)
-  log.cut_to(0)
-  Draft { work, lock, name, log }
+  var chunks_kept: Size = 0, end: Size = 0
+  for chunk in listed.chunks {
+    if not chunk.is_in(log.file) { break }
+    chunks_kept += 1
+    end = chunk.offset + chunk.size
+  }
+
+  log.cut_to(end)
+  Draft { work, lock, name, log, chunks_kept }
+}
+
+// Opens what earlier runs left of the file's other versions.
+pub fn Draft.open_others(self) -> List<io.File> fails io.Error {
+  var files = List<io.File>()
+  for name in @work.list_names() {
+    if name != @name { files.push(@work.open(name)) }
+  }
+
+  files
 }
 
 // This is only for reading.
 pub fn Draft.file(self) -> read io.File { @log.file }
 
 pub fn Draft.add(edit self, bytes: [u8]) fails io.Error { @log.add(bytes) }
+
+pub fn Draft.sync(edit self) fails io.Error { @log.sync() }
 
 // Gives the draft its name, for good. Fails with `exists` if that's taken.
 pub fn Draft.publish(take self, folder: io.Folder, listed: Manifest) fails io.Error {
@@ -53,10 +83,13 @@ pub fn Draft.publish(take self, folder: io.Folder, listed: Manifest) fails io.Er
 pub fn Draft.replace(take self, folder: io.Folder, listed: Manifest) fails io.Error {
   @finish(listed)
 
+  // With those permissions it may be neither private nor writable, so no run may carry on from it.
+  @work.rename(@name, finished_name)
+
   // This is opened only now, since something else may have taken the name during the download.
   replaced = folder.open(listed.path)
   if not file_details.copy_permissions(replaced, @log.file) { fail replaced.error(:denied) }
-  @work.rename(@name, listed.path, into: folder)
+  @work.rename(finished_name, listed.path, into: folder)
 }
 
 // Fails with `changed` if the draft doesn't read back as the file that the manifest lists.
@@ -68,6 +101,9 @@ fn Draft.finish(edit self, listed: Manifest) fails io.Error {
 // Removes the work on the file at this path.
 pub fn discard(folder: io.Folder, path: Str) fails io.Error {
   remove_if(folder, work_path(path), _ => true)
+
+  // A run that was cut short may have removed it, or named the file, and not have synced that.
+  folder.sync(path[..path.find_last('/') else 0])
 }
 
 // The same, unless a later run could carry on from it.

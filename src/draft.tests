@@ -80,3 +80,13 @@ test "work that was given up is kept only if it has something in it" {
   discard_if_empty(out(), "a")
   expect out().list_names().size == names
 }
+
+test "a draft is carried on from its last chunk that's right" {
+  chunks = List.filled_by(3, at => Chunk { hash: Hash.of("{at}{at}"), offset: 2 * at, size: 2 })
+  listed = Manifest { path: "a", size: 6, chunks }
+  (contents, kept) = each(("", 0), ("0", 0), ("001", 1), ("00x122", 1), ("001122x", 3))
+  _ = draft_with(listed, contents)
+
+  draft = open(out(), listed)
+  expect draft.chunks_kept == kept and draft.file().read_all() == "001122"[..2 * kept].bytes
+}

@@ -123,7 +123,8 @@ fn write(
   request: Request,
   edit client: Downloader,
 ) -> Size {
-  var unfinished = draft.open(folder, listed), sources = List<io.File>()
+  var unfinished = draft.open(folder, listed)
+  var sources = unfinished.open_others()
   is_new = existing is none
   if take existing is some(file) { sources.push(file) }
 

@@ -3,9 +3,11 @@ import codec
 import file_details
 import json
 import sha256
+import sim
 import server/scenarios {
-  Behavior, set_peer_behavior, wait, CommandResult, FakeResponse, checkpoint, set_peer, Peers,
-  main_host, peer_address, read_file, read_file_bytes, run_command, start_command, write_file,
+  wait_for, remove_file, check_all_or_nothing, Behavior, set_peer_behavior, wait, CommandResult,
+  FakeResponse, checkpoint, set_peer, Peers, main_host, peer_address, read_file, read_file_bytes,
+  run_command, start_command, write_file,
 }
 import ./sample_data { noise }
 
@@ -38,8 +40,8 @@ fn names_in(folder: Path) -> List<Text> {
   main_host().run_function(() => io.walk(folder, _ => true).map(entry => entry.name))
 }
 
-fn mode_of(path: Path) -> Int? {
-  main_host().run_function(() => file_details.metadata(path, follow: false)?.mode)
+fn mode_of(path: Str) -> Int? {
+  main_host().run_function(() => file_details.metadata_in(io.Folder.open_to_read("."), path)?.mode)
 }
 
 fn is_restored(name: Str) -> Bool { read_file_bytes("out/{name}") == Peers.files[name] }
@@ -387,4 +389,113 @@ test "only a file that ends up right starts the count of stuck ones again" {
 
 test "each file is restored or named, unless five are stuck together" (endings: [Ending; 9]) {
   expect_endings(endings)
+}
+
+// ## Carrying on
+
+type Interruption = kill | power_cut | outage
+
+// Ends a restore once the server has had its third request for chunks, whose reply never arrives.
+// Returns the hashes in the first two.
+fn Interruption.cut_short(self, arguments: Str) -> List<Text> {
+  Peers.downloads.clear()
+  process = start_command(restore_words("{arguments} --rate 6"))
+  wait_for(10m, () => Peers.downloads.size == 2)
+  wait(1s)
+  set_peer("vault", :stall)
+  wait(15s)
+  match self {
+    :kill => main_host().kill()
+    :power_cut => main_host().power_loss()
+    :outage => expect process.wait_for_exit(1h) == 1
+  }
+
+  if self != :outage { main_host().start() }
+  set_peer("vault", :ok)
+  fetched = Peers.downloads[0] + Peers.downloads[1]
+  Peers.downloads.clear()
+  fetched
+}
+
+fn was_any_asked_for(hashes: [Text]) -> Bool {
+  Peers.downloads.any(asked => asked.any(hash => hashes.has(hash)))
+}
+
+test "a restore that's cut short leaves nothing to back up, and the next one carries on" {
+  other = peer_address("other")
+  with_backup([("big", noise(1, 20_000))], () => {
+    fetched = each(Interruption.all).cut_short("out")
+    expect read_file_bytes("out/big") is none
+
+    since = checkpoint()
+    expect run_command("out --server {other}").exit_code == 0
+    expect since.outgoing_calls("POST").is_empty()
+
+    skipped = fetched.sum(hash => Peers.chunks[hash].size)
+    run = restore_into("out")
+    expect run.exit_code == 0 and not was_any_asked_for(fetched)
+    expect run.stdout.contains(
+      "{(20_000 - skipped).with_commas()} bytes fetched, {skipped.with_commas()} skipped"
+    )
+    expect names_in("out") == ["big"] and is_restored("big")
+  })
+}
+
+test "if the backup has changed meanwhile, the new file is restored, with what was fetched" {
+  original = noise(1, 20_000)
+  changed = each(concat(["new", original]), copy original[..3000], noise(2, 20_000), [])
+  with_backup([("big", original)], () => {
+    fetched = Interruption.kill.cut_short("out")
+    write_file("data/big", changed)
+    expect back_up().exit_code == 0
+
+    expect restore_into("out --chunk-size 256").exit_code == 0 and not was_any_asked_for(fetched)
+    expect names_in("out") == ["big"] and read_file_bytes("out/big") == changed
+  })
+}
+
+test "unfinished work is private, and goes once its file is found to be right" {
+  with_backup([("big", noise(1, 20_000))], () => {
+    _ = Interruption.kill.cut_short("out")
+    [work, draft] = names_in("out") else panic("there's a folder with one draft")
+    expect mode_of("out/{work}") == 0o700 and mode_of("out/{draft}") == 0o600
+
+    write_file("out/big", Peers.files["big"])
+    expect restore_into("out").exit_code == 0 and names_in("out") == ["big"]
+  })
+}
+
+fn chunks_fetched_again() -> Int {
+  asked = Peers.downloads.flat_map(hashes => hashes)
+  asked.size - Set.of(asked).size
+}
+
+test "whatever fails, a file is as it was or whole, and the next restore finishes" {
+  with_backup([("a", noise(1, 6000)), ("d/e/b", "two")], () => {
+    write_file("out/a", "mine")
+    main_host().run_function(() => {
+      file_details.chmod("out/a", 0o440)
+      io.sync("out/a")
+    })
+
+    first = simulate(() => run_command(restore_words("out --replace")))
+    expect read_file("out/a") == "mine" or is_restored("a")
+    expect read_file("out/d/e/b") is none or is_restored("d/e/b")
+    expect first.exit_code != 0 or (is_restored("a") and is_restored("d/e/b"))
+    expect mode_of("out/a") == 0o440
+
+    expect restore_into("out --replace").exit_code == 0
+    main_host().power_loss()
+    main_host().start()
+    expect is_restored("a") and is_restored("d/e/b") and mode_of("out/a") == 0o440
+    expect names_in("out") == ["a", "d", "d/e", "d/e/b"]
+  })
+}
+
+test "a kill or a power cut at any point costs at most one batch" {
+  with_backup([("a", noise(1, 12_000))], () => {
+    _ = simulate(only: [:crash, :power_loss], () => run_command(restore_words("out")))
+    expect restore_into("out").exit_code == 0 and is_restored("a")
+    expect chunks_fetched_again() <= 16
+  })
 }
