@@ -29,7 +29,7 @@ fn backed_up(contents: [u8]) -> Manifest {
 
 // Returns the bytes fetched, if the draft comes out right.
 fn assemble(listed: Manifest, sources: [io.File] = [], average: Average = 256) -> Size {
-  var unfinished = draft.open(io.Folder.open_or_create("out"), listed)
+  var unfinished = draft.open(io.Folder.open_or_create("out"), listed, Hash.of("vault"))
   var client = Downloader.new()
   fetched = fill(edit unfinished, listed, sources, average, edit client)
   expect listed.matches(unfinished.file())

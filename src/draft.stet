@@ -14,7 +14,6 @@ const private_file = 0o600
 const private_folder = 0o700
 
 const work_prefix = ".chunkup-unfinished-"
-const finished_name = "finished"
 
 // It's named by a hash, since the file's own name may already be as long as the disk allows.
 fn work_path(path: Str) -> Text {
@@ -37,13 +36,13 @@ pub unique type Draft {
 }
 
 // Carries on from an earlier run's draft, as far as that's right. Makes any missing folders above
-// the file. Fails with `busy` if another run is restoring it.
-pub fn open(folder: io.Folder, listed: Manifest) -> Draft fails io.Error {
+// the file. Fails with `busy` if another run is restoring it. `address` names the server.
+pub fn open(folder: io.Folder, listed: Manifest, address: Hash) -> Draft fails io.Error {
   folder.make_folders(work_path(listed.path), mode: private_folder)
   work = folder.subfolder(work_path(listed.path))
   lock = work.lock(wait: 0s)
 
-  name = Hash.of(json.encode(listed)).text()
+  name = "{address}-{Hash.of(json.encode(listed))}"
   var log = work.open_appender(name, wait: 0s, mode: private_file)
   var chunks_kept: Size = 0, end: Size = 0
   for chunk in listed.chunks {
@@ -84,12 +83,13 @@ pub fn Draft.replace(take self, folder: io.Folder, listed: Manifest) fails io.Er
   @finish(listed)
 
   // With those permissions it may be neither private nor writable, so no run may carry on from it.
-  @work.rename(@name, finished_name)
+  finished = "{@name}.finished"
+  @work.rename(@name, finished)
 
   // This is opened only now, since something else may have taken the name during the download.
   replaced = folder.open(listed.path)
   if not file_details.copy_permissions(replaced, @log.file) { fail replaced.error(:denied) }
-  @work.rename(finished_name, listed.path, into: folder)
+  @work.rename(finished, listed.path, into: folder)
 }
 
 // Fails with `changed` if the draft doesn't read back as the file that the manifest lists.
@@ -109,6 +109,26 @@ pub fn discard(folder: io.Folder, path: Str) fails io.Error {
 // The same, unless a later run could carry on from it.
 pub fn discard_if_empty(folder: io.Folder, path: Str) fails io.Error {
   remove_if(folder, work_path(path), entry => entry.stat.size == 0)
+}
+
+// Removes this address's work in and below the folder at `path`. Another address's restore may be
+// sharing the folder, and its work stays.
+pub fn discard_below(folder: io.Folder, path: Str, address: Hash) fails io.Error {
+  if folder.stat(path)?.kind is not some(:folder) { return }
+
+  // No restore could have worked in a folder that's closed to the user, such as lost+found.
+  entries = folder.walk(
+    path,
+    _ => true,
+    (_, e) => {
+      if e.reason is not :denied { fail e }
+    },
+  )
+  for entry in entries {
+    if not is_work_path(entry.name) { continue }
+    work = if path.is_empty() { entry.name } else { "{path}/{entry.name}" }
+    remove_if(folder, work, draft => draft.name.starts_with("{address}-"))
+  }
 }
 
 // Removes a work folder, unless another run is using it or it has a draft that isn't useless.

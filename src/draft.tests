@@ -5,6 +5,7 @@ import ./manifest { Chunk }
 with Fs, Disk, FileInfo, FileControl = FakeDisk.new()
 
 fn out() -> io.Folder { io.Folder.open_or_create("out") }
+fn vault() -> Hash { Hash.of("vault") }
 
 fn manifest_of(path: Str, contents: [u8]) -> Manifest {
   chunk = Chunk { hash: Hash.of(contents), offset: 0, size: contents.size }
@@ -12,7 +13,7 @@ fn manifest_of(path: Str, contents: [u8]) -> Manifest {
 }
 
 fn draft_with(listed: Manifest, contents: [u8]) -> Draft {
-  var draft = open(out(), listed)
+  var draft = open(out(), listed, vault())
   draft.add(contents)
   draft
 }
@@ -67,7 +68,7 @@ test "a file that has taken the name meanwhile stays" {
 test "a draft that's in use is neither opened nor removed by another run" {
   listed = manifest_of("a", "one")
   draft = draft_with(listed, "one")
-  expect open(out(), manifest_of("a", "two")) fails io.Error { reason: :busy, .. }
+  expect open(out(), manifest_of("a", "two"), vault()) fails io.Error { reason: :busy, .. }
   discard(out(), "a")
 
   draft.publish(out(), listed)
@@ -87,6 +88,20 @@ test "a draft is carried on from its last chunk that's right" {
   (contents, kept) = each(("", 0), ("0", 0), ("001", 1), ("00x122", 1), ("001122x", 3))
   _ = draft_with(listed, contents)
 
-  draft = open(out(), listed)
+  draft = open(out(), listed, vault())
   expect draft.chunks_kept == kept and draft.file().read_all() == "001122"[..2 * kept].bytes
+}
+
+test "a sweep takes only this address's work, below its folder, that no run is using" {
+  for path in ["a", "b/c", "b/d/e", "bb/f"] { _ = draft_with(manifest_of(path, "one"), "o") }
+  _in_use = draft_with(manifest_of("b/g", "one"), "o")
+  {
+    var other = open(out(), manifest_of("b/h", "one"), Hash.of("other"))
+    other.add("o")
+  }
+
+  out().make_folders("b/closed", mode: 0)
+  discard_below(out(), "b", vault())
+  kept = ["a", "b/c", "b/d/e", "bb/f", "b/g", "b/h"].filter(path => out().exists(work_path(path)))
+  expect kept == ["a", "bb/f", "b/g", "b/h"]
 }

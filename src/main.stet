@@ -87,10 +87,12 @@ fn journal_folder(options: Options) -> Path {
     else fail error.other("HOME isn't set, so name a folder with --journal")
 }
 
+fn address_id(address: Str) -> Hash { Hash.of(address.trim_suffix("/")) }
+
 // Each server has its own journal, since what one has confirmed says nothing about another.
 fn open_journal(folder: Path, address: Str) -> Journal {
   io.make_private_folders(folder)
-  name = Hash.of(address.trim_suffix("/")).text()
+  name = address_id(address).text()
   journal.open("{folder}/{name}.journal") catch io.Error { reason: :busy, .. } {
     fail error.other("another run is using this server")
   }

@@ -6,12 +6,13 @@ import ./assembler
 import ./chunker { Average }
 import ./downloader { Downloader }
 import ./draft
-import ./manifest { Flaw, Manifest }
+import ./manifest { Flaw, Hash, Manifest }
 
 // The server is taken for dead once this many files are stuck, with none restored between them.
 const max_stuck_files = 5
 
 pub data Request {
+  address: Hash,
   only: Text?,  // A file or a folder, with no closing slash.
   may_replace: Bool,
   average: Average,  // The backup's, if the user knows it.
@@ -71,6 +72,13 @@ pub fn run(folder: io.Folder, request: Request) -> Report {
     stuck_files = 0
   }
 
+  // Any work that's still there was for a file that the server no longer lists.
+  if report.is_complete() {
+    draft.discard_below(folder, request.only else "", request.address) catch error {
+      warn_of_leftover(error)
+    }
+  }
+
   report
 }
 
@@ -88,12 +96,12 @@ fn restore_file(folder: io.Folder, path: Str, request: Request, edit client: Dow
   if existing is not some(file) or not listed.matches(file) {
     if existing is not none and not request.may_replace { fail Obstacle.differs }
     fetched = write(folder, listed, existing, request, edit client) catch e {
-      draft.discard_if_empty(folder, path) catch error { warn_of_leftover(path, error) }
+      draft.discard_if_empty(folder, path) catch error { warn_of_leftover(error) }
       fail e
     }
   }
 
-  draft.discard(folder, path) catch error { warn_of_leftover(path, error) }
+  draft.discard(folder, path) catch error { warn_of_leftover(error) }
   Totals { fetched, skipped: listed.size - fetched }
 }
 
@@ -123,7 +131,7 @@ fn write(
   request: Request,
   edit client: Downloader,
 ) -> Size {
-  var unfinished = draft.open(folder, listed)
+  var unfinished = draft.open(folder, listed, request.address)
   var sources = unfinished.open_others()
   is_new = existing is none
   if take existing is some(file) { sources.push(file) }
@@ -155,9 +163,7 @@ fn Report.leave_out(edit self, path: Str, reason: LogLine) {
   Log.line("chunkup: {path}: not restored: {reason}")
 }
 
-fn warn_of_leftover(path: Str, error: io.Error) {
-  Log.line("chunkup: {path}: can't remove unfinished work: {error.reason}")
-}
+fn warn_of_leftover(error: io.Error) { Log.line("chunkup: unfinished work may be left: {error}") }
 
 pub fn Report.summary(self) -> Text {
   "Restored {@files_restored.with_noun("file", "files")}: {describe_totals(@totals)}"

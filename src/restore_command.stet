@@ -23,6 +23,7 @@ fn run_restore(options: Options, destination: Path) -> restore.Report {
   folder = io.Folder.open_to_edit(destination)
 
   request = restore.Request {
+    address: address_id(options.server.text()),
     only: options.only.map(path => copy path.trim_suffix("/")),
     may_replace: options.replace,
     average: options.chunk_size,

@@ -465,6 +465,17 @@ test "unfinished work is private, and goes once its file is found to be right" {
   })
 }
 
+test "unfinished work outlasts a restore of other files, but not the file's place in the list" {
+  with_backup([("d/big", noise(1, 20_000)), ("e", "1")], () => {
+    _ = Interruption.kill.cut_short("out")
+    unfinished = names_in("out")
+    expect restore_into("out --only e").exit_code == 0 and names_in("out") == unfinished + ["e"]
+
+    _ = Peers.manifests.swap_remove("d/big")
+    expect restore_into("out").exit_code == 0 and names_in("out") == ["d", "e"]
+  })
+}
+
 fn chunks_fetched_again() -> Int {
   asked = Peers.downloads.flat_map(hashes => hashes)
   asked.size - Set.of(asked).size
