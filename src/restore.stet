@@ -96,7 +96,14 @@ fn restore_file(folder: io.Folder, path: Str, request: Request, edit client: Dow
   if existing is not some(file) or not listed.matches(file) {
     if existing is not none and not request.may_replace { fail Obstacle.differs }
     fetched = write(folder, listed, existing, request, edit client) catch e {
-      draft.discard_if_empty(folder, path) catch error { warn_of_leftover(error) }
+      // A draft that has filled the disk would leave no room for the other files.
+      is_full = e is io.Error(io.Error { reason: :full, .. })
+      {
+        if is_full { draft.discard(folder, path) } else { draft.discard_if_empty(folder, path) }
+      } catch error {
+        warn_of_leftover(error)
+      }
+
       fail e
     }
   }

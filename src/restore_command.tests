@@ -216,6 +216,18 @@ test "a restore that can't begin says why" {
   })
 }
 
+test "a file that can't be written costs the others nothing, not even room" {
+  with_backup([("a/closed", "1"), ("big", noise(1, 50_000)), ("c", noise(2, 15_000))], () => {
+    write_file("out/a/mine", "mine")
+    main_host().run_function(() => file_details.chmod("out/a", 0o500))
+    main_host().edit_disk(disk => { disk.free_bytes = 30_000 })
+
+    run = restore_into("out")
+    expect run.exit_code == 1 and names_not_restored(run) == ["a/closed", "big"]
+    expect names_in("out") == ["a", "a/mine", "c"] and is_restored("c")
+  })
+}
+
 // ## A server that's wrong, or fails
 
 fn hash_of(contents: [u8]) -> Text { codec.hex(sha256.sha256(contents)) }
