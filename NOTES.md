@@ -45,6 +45,7 @@ None.
 - "Fetched" counts each chunk that this run downloaded for a file, once, and "skipped" is the rest of its size. A file that isn't restored adds nothing to the totals.
 - After a kill or an outage, the next restore fetches at most one batch again. If the file's backup has changed meanwhile, what was fetched is reused as a replaced file's chunks are.
 - `--replace` keeps a file's read, write and execute bits, its group and its ACL, and its owner if the user may set that. It drops set-user-ID and set-group-ID bits, and other hard links keep the old contents. A file whose group matters and can't be kept isn't restored. Nor is one that can't be read, since it can't be compared.
+- `--replace` doesn't replace the run's own journal, if that's in the folder. Nor does it replace a file that this run has restored under another spelling, as on a disk that ignores case. Both are reported as not restored.
 - Unfinished work is kept beside its file, in a folder named `.chunkup-unfinished-` and 64 hex digits. A backup passes over any folder with such a name, with a warning that doesn't change the exit code, and a path that leads through one isn't restored.
 - A file's unfinished work is removed once that file is right, or if it has filled the disk. A restore that gets every file also removes the address's other work in the folder, or under `--only`, which was for files that are no longer listed. It leaves another address's. If work can't be removed, there's a warning that doesn't change the exit code.
 - Folders that were made for a file stay, even if it isn't restored.

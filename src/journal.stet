@@ -42,6 +42,7 @@ fn read_folder_line(line: Str) -> Text? {
 }
 
 pub fn Journal.name(self) -> Str { @log.file.name }
+pub fn Journal.stat(self) -> io.Stat fails io.Error { @log.file.stat() }
 
 // The hashes are on the disk when this returns.
 pub fn Journal.record(edit self, hashes: [Hash]) fails io.Error {

@@ -1,4 +1,5 @@
 // Restores each file that the server lists into a folder, and tells the user how it went.
+import file_details
 import io
 import printf
 import system
@@ -13,7 +14,8 @@ const max_stuck_files = 5
 
 pub data Request {
   address: Hash,
-  only: Text?,  // A file or a folder, with no closing slash.
+  journal: io.Stat,  // It may be in the folder, and in the backup too.
+  only: Text?,       // A file or a folder, with no closing slash.
   may_replace: Bool,
   average: Average,  // The backup's, if the user knows it.
 }
@@ -34,6 +36,15 @@ table Obstacle  | message: LogLine {
   reserved_path | "its path has a name that's kept for unfinished work"
   not_regular   | "something other than a regular file is there"
   differs       | "a different file is there, and only --replace replaces it"
+  own_journal   | "it's this run's journal, so use another --journal"
+  name_clash    | "this disk takes its name for that of a file that was just restored"
+}
+
+// What a run carries from one file to the next.
+unique type Restorer {
+  request: Request,
+  client: Downloader,
+  restored: Set<(Int, Int)> = Set(),  // Each file's device and inode.
 }
 
 // Goes on past a problem with one file, and stops at one that every file would meet.
@@ -42,11 +53,12 @@ pub fn run(folder: io.Folder, request: Request) -> Report {
     return Report { stopped_by: "can't list the files: {explain(problem)}" }
   }
 
-  var report = Report {}, client = Downloader.new(), stuck_files = 0
+  var restorer = Restorer { request, client: Downloader.new() }
+  var report = Report {}, stuck_files = 0
   for path in paths {
     if not request.includes(path) { continue }
 
-    totals = restore_file(folder, path, request, edit client) catch e {
+    totals = restorer.restore(folder, path) catch e {
       match e {
         Obstacle(obstacle) => report.leave_out(path, obstacle.message)
         Flaw(flaw) => report.leave_out(path, flaw.message)
@@ -87,28 +99,23 @@ fn Request.includes(self, path: Str) -> Bool {
   path.strip_prefix(only) is some(rest) and (rest.is_empty() or rest.starts_with("/"))
 }
 
-fn restore_file(folder: io.Folder, path: Str, request: Request, edit client: Downloader) -> Totals {
+fn Restorer.restore(edit self, folder: io.Folder, path: Str) -> Totals {
   check_path(path)
   listed = downloader.get_manifest(path).check()
 
   var fetched: Size = 0
   existing = open_existing(folder, path)
   if existing is not some(file) or not listed.matches(file) {
-    if existing is not none and not request.may_replace { fail Obstacle.differs }
-    fetched = write(folder, listed, existing, request, edit client) catch e {
-      // A draft that has filled the disk would leave no room for the other files.
-      is_full = e is io.Error(io.Error { reason: :full, .. })
-      {
-        if is_full { draft.discard(folder, path) } else { draft.discard_if_empty(folder, path) }
-      } catch error {
-        warn_of_leftover(error)
-      }
-
+    if existing is some(different) { @check_replaceable(different) }
+    fetched = @write(folder, listed, existing) catch e {
+      give_up(folder, path, is_disk_full: e is io.Error(io.Error { reason: :full, .. }))
       fail e
     }
   }
 
   draft.discard(folder, path) catch error { warn_of_leftover(error) }
+  stat = folder.stat(path) else fail folder.error(path, :missing)
+  @restored.add((stat.device, stat.inode))
   Totals { fetched, skipped: listed.size - fetched }
 }
 
@@ -130,22 +137,34 @@ fn open_existing(folder: io.Folder, path: Str) -> io.File? {
   folder.open(path)
 }
 
+fn Restorer.check_replaceable(self, file: io.File) {
+  if file.stat().is_same_file(@request.journal) { fail Obstacle.own_journal }
+
+  // Where case is ignored, two paths can be one name. Hard links are two names, and can be parted.
+  found = file_details.metadata_of(file)
+  if found.links == 1 and @restored.has((found.device, found.inode)) { fail Obstacle.name_clash }
+  if not @request.may_replace { fail Obstacle.differs }
+}
+
 // Returns how many bytes it downloaded.
-fn write(
-  folder: io.Folder,
-  listed: Manifest,
-  take existing: io.File?,
-  request: Request,
-  edit client: Downloader,
-) -> Size {
-  var unfinished = draft.open(folder, listed, request.address)
+fn Restorer.write(edit self, folder: io.Folder, listed: Manifest, take existing: io.File?) -> Size {
+  var unfinished = draft.open(folder, listed, @request.address)
   var sources = unfinished.open_others()
   is_new = existing is none
   if take existing is some(file) { sources.push(file) }
 
-  fetched = assembler.fill(edit unfinished, listed, sources, request.average, edit client)
+  fetched = assembler.fill(edit unfinished, listed, sources, @request.average, edit @client)
   if is_new { unfinished.publish(folder, listed) } else { unfinished.replace(folder, listed) }
   fetched
+}
+
+// A draft is kept for the next run, unless it would leave no room for the other files.
+fn give_up(folder: io.Folder, path: Str, is_disk_full: Bool) {
+  {
+    if is_disk_full { draft.discard(folder, path) } else { draft.discard_if_empty(folder, path) }
+  } catch error {
+    warn_of_leftover(error)
+  }
 }
 
 fn is_only_about_file(problem: downloader.Problem) -> Bool {

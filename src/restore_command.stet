@@ -15,8 +15,8 @@ fn restore_command(options: Options, destination: Path) -> u8 {
 fn run_restore(options: Options, destination: Path) -> restore.Report {
   server = configured_server(options)
 
-  // Only its lock is needed, which keeps two runs from adding up to more than the server's rate.
-  _journal = open_journal(journal_folder(options), options.server.text())
+  // It's held for its lock, which keeps two runs from adding up to more than the server's rate.
+  journal = open_journal(journal_folder(options), options.server.text())
 
   // A folder that's already there may be open to others, which is up to the user.
   if not io.exists(destination) { io.make_private_folders(destination) }
@@ -24,6 +24,7 @@ fn run_restore(options: Options, destination: Path) -> restore.Report {
 
   request = restore.Request {
     address: address_id(options.server.text()),
+    journal: journal.stat(),
     only: options.only.map(path => copy path.trim_suffix("/")),
     may_replace: options.replace,
     average: options.chunk_size,

@@ -167,6 +167,37 @@ test "a file that's in the place of a folder stays" {
   })
 }
 
+test "--replace doesn't undo one file with another, on a disk that ignores case" {
+  with_backup([("A", "one"), ("a", "two")], () => {
+    main_host().edit_disk(disk => { disk.ignores_case = true })
+    for _ in 0..2 {
+      run = restore_into("out --replace")
+      expect run.exit_code == 1 and names_not_restored(run) == ["a"] and is_restored("A")
+    }
+  })
+}
+
+test "--replace parts two hard links whose backups differ" {
+  with_backup([("a", "one"), ("b", "two")], () => {
+    write_file("out/a", each("one", "two", "mine"))
+    main_host().run_function(() => file_details.make_hard_link("out/a", "out/b"))
+    expect restore_into("out --replace").exit_code == 0 and is_restored("a") and is_restored("b")
+  })
+}
+
+test "--replace leaves the run's own journal, even if that was backed up" {
+  with_files([("data/a", "1")], () => {
+    expect back_up("--journal data/journals").exit_code == 0
+    [_, _, name] = names_in("data") else panic("there's a file, a folder and a journal")
+    before = read_file("data/{name}")
+    expect before != Peers.files[name].utf8()  // It has gained its own chunk since.
+
+    run = run_command("--restore {command("--replace --journal data/journals")}")
+    expect run.exit_code == 1 and names_not_restored(run) == [name]
+    expect read_file("data/{name}") == before
+  })
+}
+
 test "--only takes a file or a folder by its whole name, and keeps the full paths" {
   (only, names, summary): (Str, List<Text>, Str) = each(
     (each("d", "d/"), ["d", "d/b.txt", "d/e"], "2 files: 5 bytes"),
