@@ -15,6 +15,19 @@ pub fn Problem.reason(self) -> Text {
 
 // Returns every path that has a manifest, in byte order.
 pub fn list_paths() -> List<Text> fails Problem {
+  // It reads on until the server has no more, and drops no path on the way.
+  claim if succeeds {
+    last Archive.list_paths(after) returned :paths(page)
+      and page.is_empty()
+      and after == (result.last() else "")
+  }
+
+  claim if succeeds {
+    every list_page(_) returned page {
+      every path in page { result.has(path) }
+    }
+  }
+
   var paths = List<Text>()
   loop {
     page = list_page(paths.last() else "")

@@ -34,6 +34,7 @@ pub unique type Draft {
   log: io.Appender,
   pub readonly chunks_kept: Size,  // It began with this many of the manifest's chunks.
 }
+  claim @log.file.name == @work.name_of(@name)
 
 // Carries on from an earlier run's draft, as far as that's right. Makes any missing folders above
 // the file. Fails with `busy` if another run is restoring it. `address` names the server.
@@ -74,12 +75,31 @@ pub fn Draft.sync(edit self) fails io.Error { @log.sync() }
 
 // Gives the draft its name, for good. Fails with `exists` if that's taken.
 pub fn Draft.publish(take self, folder: io.Folder, listed: Manifest) fails io.Error {
+  claim before io.Folder.rename_new(_, from, to) {
+    from == (old @name) and to == listed.path and is_finished(old @log.file.name, listed)
+  }
+
+  claim succeeds == (io.Folder.rename_new returned _)
+  claim never uses files except [files.read, io.Appender.sync, io.Folder.rename_new]
+
   @finish(listed)
   @work.rename_new(@name, listed.path, into: folder)
 }
 
 // Puts the draft in the place of a regular file, for good, and with that file's permissions.
 pub fn Draft.replace(take self, folder: io.Folder, listed: Manifest) fails io.Error {
+  claim before io.Folder.rename(_, _, _) { is_finished(old @log.file.name, listed) }
+  claim if succeeds {
+    last io.Folder.rename(_, _, to) returned _ and to == listed.path
+  }
+
+  claim never uses files except [
+    files.read,
+    io.Appender.sync,
+    io.Folder.rename,
+    file_details.copy_permissions,
+  ]
+
   @finish(listed)
 
   // With those permissions it may be neither private nor writable, so no run may carry on from it.
@@ -90,6 +110,14 @@ pub fn Draft.replace(take self, folder: io.Folder, listed: Manifest) fails io.Er
   replaced = folder.open(listed.path)
   if not file_details.copy_permissions(replaced, @log.file) { fail replaced.error(:denied) }
   @work.rename(finished, listed.path, into: folder)
+}
+
+// The draft is on the disk, and has been read back and found to match the manifest.
+spec fn is_finished(name: Str, listed: Manifest) -> Bool {
+  (io.Appender.sync returned _)
+    and any Manifest.matches(checked, file) returned true {
+      checked == listed and file.name == name
+    }
 }
 
 // Fails with `changed` if the draft doesn't read back as the file that the manifest lists.

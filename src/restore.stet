@@ -6,7 +6,7 @@ import system
 import ./assembler
 import ./chunker { Average }
 import ./downloader { Downloader }
-import ./draft
+import ./draft { Draft }
 import ./manifest { Flaw, Hash, Manifest }
 
 // The server is taken for dead once this many files are stuck, with none restored between them.
@@ -49,13 +49,46 @@ unique type Restorer {
 
 // Goes on past a problem with one file, and stops at one that every file would meet.
 pub fn run(folder: io.Folder, request: Request) -> Report {
+  // A run reports no problem only if every file that was listed and asked for is in place.
+  claim if result.is_complete() {
+    after downloader.list_paths returned paths {
+      every path in paths { is_dealt_with(path, request) }
+    }
+  }
+
+  // That would also be true of a run that never looked.
+  claim if result.is_complete() { downloader.list_paths returned _ }
+
+  // Without --replace, nothing that's there loses its name.
+  claim if not request.may_replace { io.Folder.rename never called }
+
+  // It changes files only by way of `folder`, and no path or link can lead out of an `io.Folder`.
+  claim never uses files except [
+    files.read,
+    io.Folder.make_folders,
+    io.Folder.lock,
+    io.Folder.open_appender,
+    io.Appender.add,
+    io.Appender.cut_to,
+    io.Appender.sync,
+    io.Folder.sync,
+    io.Folder.remove_tree,
+    Draft.publish,
+    Draft.replace,
+  ]
+
   paths = downloader.list_paths() catch problem {
     return Report { stopped_by: "can't list the files: {explain(problem)}" }
   }
 
   var restorer = Restorer { request, client: Downloader.new() }
   var report = Report {}, stuck_files = 0
-  for path in paths {
+  for at, path in paths {
+    invariant identical(restorer.request, request)
+    invariant if not report.has_left_out {
+      every earlier in paths[..at] { is_dealt_with(earlier, request) }
+    }
+
     if not request.includes(path) { continue }
 
     totals = restorer.restore(folder, path) catch e {
@@ -94,12 +127,38 @@ pub fn run(folder: io.Folder, request: Request) -> Report {
   report
 }
 
+spec fn is_dealt_with(path: Str, request: Request) -> Bool {
+  not request.includes(path) or is_in_place(path)
+}
+
+spec fn is_in_place(path: Str) -> Bool {
+  was_written(path)
+    or any Manifest.matches(listed, file) returned true {
+      listed.path == path and was_opened_at(path, file.name)
+    }
+}
+
+spec fn was_opened_at(path: Str, name: Str) -> Bool {
+  any io.Folder.open(_, opened_at) returned file { opened_at == path and file.name == name }
+}
+
+spec fn was_written(path: Str) -> Bool {
+  (any Draft.publish(_, _, listed) returned _ { listed.path == path })
+    or (any Draft.replace(_, _, listed) returned _ { listed.path == path })
+}
+
 fn Request.includes(self, path: Str) -> Bool {
+  claim result == (@only is not some(only) or path == only or path.starts_with("{only}/"))
+
   only = @only else return true
   path.strip_prefix(only) is some(rest) and (rest.is_empty() or rest.starts_with("/"))
 }
 
 fn Restorer.restore(edit self, folder: io.Folder, path: Str) -> Totals {
+  claim if succeeds { is_in_place(path) }
+  claim if not (old @request).may_replace { io.Folder.rename never called }
+  claim identical(@request, old @request)
+
   check_path(path)
   listed = downloader.get_manifest(path).check()
 
@@ -148,6 +207,8 @@ fn Restorer.check_replaceable(self, file: io.File) {
 
 // Returns how many bytes it downloaded.
 fn Restorer.write(edit self, folder: io.Folder, listed: Manifest, take existing: io.File?) -> Size {
+  claim if succeeds { was_written(listed.path) }
+
   var unfinished = draft.open(folder, listed, @request.address)
   var sources = unfinished.open_others()
   is_new = existing is none
