@@ -37,6 +37,10 @@ pub fn list_paths() -> List<Text> fails Problem {
 }
 
 fn list_page(after: Str) -> List<Text> fails Problem {
+  claim if succeeds {
+    last Archive.list_paths(asked) returned :paths(page) and asked == after and page == result
+  }
+
   var retries = new_retries()
   loop {
     failure: Failure = match Archive.list_paths(after) {

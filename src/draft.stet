@@ -75,8 +75,11 @@ pub fn Draft.sync(edit self) fails io.Error { @log.sync() }
 
 // Gives the draft its name, for good. Fails with `exists` if that's taken.
 pub fn Draft.publish(take self, folder: io.Folder, listed: Manifest) fails io.Error {
-  claim before io.Folder.rename_new(_, from, to) {
-    from == (old @name) and to == listed.path and is_finished(old @log.file.name, listed)
+  claim before io.Folder.rename_new(_, from, to, _, into) {
+    from == (old @name)
+      and to == listed.path
+      and into?.name == folder.name
+      and is_finished(old @log.file.name, listed)
   }
 
   claim succeeds == (io.Folder.rename_new returned _)
@@ -90,7 +93,9 @@ pub fn Draft.publish(take self, folder: io.Folder, listed: Manifest) fails io.Er
 pub fn Draft.replace(take self, folder: io.Folder, listed: Manifest) fails io.Error {
   claim before io.Folder.rename(_, _, _) { is_finished(old @log.file.name, listed) }
   claim if succeeds {
-    last io.Folder.rename(_, _, to) returned _ and to == listed.path
+    last io.Folder.rename(_, _, to, _, into) returned _
+      and to == listed.path
+      and into?.name == folder.name
   }
 
   claim never uses files except [
@@ -152,6 +157,7 @@ pub fn discard_below(folder: io.Folder, path: Str, address: Hash) fails io.Error
       if e.reason is not :denied { fail e }
     },
   )
+
   for entry in entries {
     if not is_work_path(entry.name) { continue }
     work = if path.is_empty() { entry.name } else { "{path}/{entry.name}" }

@@ -68,6 +68,16 @@ claim before backup.run(folder, path, _, journal) {
 claim never uses Uploader.back_up except [backup.run]
 claim never uses Journal.remember except [backup.run]
 
+// A restore's --only and --replace are those of the command line.
+claim before restore.run(_, request) {
+  any cli.read<Options> returned options {
+    request.may_replace == options.replace and match (request.only, options.only) {
+      (some(only), some(typed)) => typed == only or typed == "{only}/"
+      (only, _) => only is none and options.only is none
+    }
+  }
+}
+
 fn configured_server(options: Options) -> HttpServer {
   url = settings.parse_url(options.server.setting())
     else fail error.other("--server has to be an http or https address")
