@@ -1,7 +1,7 @@
 # Notes
 
 ## Open questions
-None.
+- If `a` was backed up as a file and later became a folder, the server lists both `a` and `a/b`, since deletions aren't recorded. A restore goes in order, so it gives back the old file, reports `a/b` as not restored and exits with 1. `--only a/b` into another folder gets it. Should the newer one win? That would need the server to say which it is.
 
 ## Rules that must always hold
 1. Joining the chunks that a file's manifest lists gives back the file exactly.
