@@ -1,7 +1,7 @@
 # Notes
 
 ## Open questions
-- If `a` was backed up as a file and later became a folder, the server lists both `a` and `a/b`, since deletions aren't recorded. A restore goes in order, so it gives back the old file, reports `a/b` as not restored and exits with 1. `--only a/b` into another folder gets it. Should the newer one win? That would need the server to say which it is.
+None.
 
 ## Rules that must always hold
 1. Joining the chunks that a file's manifest lists gives back the file exactly.
@@ -18,6 +18,7 @@
 12. A restore replaces nothing but a regular file, and that only with `--replace`.
 13. A restore changes neither the journal's chunks nor its remembered folder.
 14. A restore's unfinished work is never backed up.
+15. With `--keep-old`, a restore loses nothing that was in the folder, and overwrites nothing in order to keep a file.
 
 ## Other rules
 - Only regular files are backed up, and only their paths and contents. Links, pipes and devices are passed over with a warning that doesn't change the exit code. Empty folders, modes, times and deletions aren't recorded.
@@ -49,3 +50,8 @@
 - Unfinished work is kept beside its file, in a folder named `.chunkup-unfinished-` and 64 hex digits. A backup passes over any folder with such a name, with a warning that doesn't change the exit code, and a path that leads through one isn't restored.
 - A file's unfinished work is removed once that file is right, or if it has filled the disk. A restore that gets every file also removes the address's other work in the folder, or under `--only`, which was for files that are no longer listed. It leaves another address's. If work can't be removed, there's a warning that doesn't change the exit code.
 - Folders that were made for a file stay, even if it isn't restored.
+
+### Keeping old files
+- With `--keep-old`, each file that `--replace` replaces is kept under the first free one of its name plus `.old`, `.old.2`, `.old.3` and so on. A name is taken if anything is there, or if the server lists it or a path under it, even outside `--only`. A file that can't be kept isn't replaced.
+- The old file has its second name, on the disk, before it loses its first (rule 9). So a run that's cut short or fails between the two leaves both. Neither is removed, and the next run keeps the file again under the next free name.
+- What's kept is the file that's there when the download ends. If its kept name would be too long, that's found before any chunk is fetched.
