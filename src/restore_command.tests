@@ -168,6 +168,19 @@ test "a file that's in the place of a folder stays" {
   })
 }
 
+test "a file that became a folder comes back as the file, unless the folder is made first" {
+  with_backup([("a", "one")], () => {
+    remove_file("data/a")
+    write_file("data/a/b", "two")
+    expect back_up().exit_code == 0
+
+    (restored, left_out) = each(("a", "a/b"), ("a/b", "a"))
+    if restored == "a/b" { main_host().run_function(() => io.make_folders("out/a")) }
+    run = restore_into("out")
+    expect run.exit_code == 1 and names_not_restored(run) == [left_out] and is_restored(restored)
+  })
+}
+
 test "--replace doesn't undo one file with another, on a disk that ignores case" {
   with_backup([("A", "one"), ("a", "two")], () => {
     main_host().edit_disk(disk => { disk.ignores_case = true })
