@@ -8,6 +8,7 @@
 import file_details
 import io
 import json
+import ./keeper { Keeper, NotKept }
 import ./manifest { Hash, Manifest }
 
 const private_file = 0o600
@@ -89,8 +90,14 @@ pub fn Draft.publish(take self, folder: io.Folder, listed: Manifest) fails io.Er
   @work.rename_new(@name, listed.path, into: folder)
 }
 
-// Puts the draft in the place of a regular file, for good, and with that file's permissions.
-pub fn Draft.replace(take self, folder: io.Folder, listed: Manifest) fails io.Error {
+// Puts the draft in the place of a regular file, for good, and with that file's permissions. With a
+// keeper, it has that file kept first, and returns where.
+pub fn Draft.replace(
+  take self,
+  folder: io.Folder,
+  listed: Manifest,
+  keeper: Keeper? = none,
+) -> Text? fails io.Error | NotKept {
   claim before io.Folder.rename(_, _, _) { is_finished(old @log.file.name, listed) }
   claim if succeeds {
     last io.Folder.rename(_, _, to, _, into) returned _
@@ -103,6 +110,7 @@ pub fn Draft.replace(take self, folder: io.Folder, listed: Manifest) fails io.Er
     io.Appender.sync,
     io.Folder.rename,
     file_details.copy_permissions,
+    Keeper.keep,
   ]
 
   @finish(listed)
@@ -114,7 +122,10 @@ pub fn Draft.replace(take self, folder: io.Folder, listed: Manifest) fails io.Er
   // This is opened only now, since something else may have taken the name during the download.
   replaced = folder.open(listed.path)
   if not file_details.copy_permissions(replaced, @log.file) { fail replaced.error(:denied) }
+
+  kept_as = keeper.map(it => it.keep(replaced, folder, listed.path))
   @work.rename(finished, listed.path, into: folder)
+  kept_as
 }
 
 // The draft is on the disk, and has been read back and found to match the manifest.

@@ -52,9 +52,38 @@ test "nor does it replace a file" {
 test "a file that's replaced keeps its permissions through a power cut" {
   listed = manifest_of("a", "one")
   out().save("a", "mine", mode: 0o750)
-  draft_with(listed, "one").replace(out(), listed)
+  _ = draft_with(listed, "one").replace(out(), listed)
   Disk.restart(each(0..10))
   expect out().read("a") == "one".bytes and mode_of("a") == 0o750
+}
+
+test "a file that's kept has its contents, permissions and time, through a power cut" {
+  listed = manifest_of("d/a", "one")
+  out().make_folders("d")
+  out().save("d/a", "mine", mode: 0o750, durable: false)
+  modified = system.FileTime.from_seconds(1_600_000_000, 123)
+  file_details.set_metadata(out(), "d/a", modified: modified)
+
+  expect draft_with(listed, "one").replace(out(), listed, Keeper.new([])) == "d/a.old"
+  Disk.restart(each(0..10))
+  expect out().read("d/a") == "one".bytes and mode_of("d/a") == 0o750
+  expect out().read("d/a.old") == "mine".bytes and mode_of("d/a.old") == 0o750
+  expect out().stat("d/a.old")?.modified == modified
+}
+
+test "a file that can't be kept isn't replaced" {
+  path = "n".repeat(255)
+  listed = manifest_of(path, "one")
+  out().save(path, "mine")
+  expect draft_with(listed, "one").replace(out(), listed, Keeper.new([])) fails NotKept { .. }
+  expect out().read(path) == "mine".bytes
+}
+
+test "nothing is kept for a draft that isn't the manifest's file" {
+  listed = manifest_of("a", "one")
+  out().save("a", "mine")
+  expect draft_with(listed, "two").replace(out(), listed, Keeper.new([])) fails io.Error { .. }
+  expect not out().exists("a.old")
 }
 
 test "a file that has taken the name meanwhile stays" {

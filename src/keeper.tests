@@ -38,6 +38,13 @@ test "the numbers go on past 9, though the list has 10 before 2" {
   expect Keeper.new(listed).free_name(out(), "a") == "a.old.12"
 }
 
+test "a file that has lost its name to another isn't taken for kept" {
+  out().save("a", "mine")
+  file = out().open("a")
+  out().save("a", "newer")
+  expect Keeper.new([]).keep(file, out(), "a") fails NotKept { reason: :changed }
+}
+
 test "a name may be as long as the disk allows, and no longer" {
   path = "n".repeat(251)
   expect Keeper.new([]).free_name(out(), path) == "{path}.old"

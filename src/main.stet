@@ -32,11 +32,13 @@ data Options {
   restore: cli.File?,             // restore the address's files into this folder
   only: Text?,                    // restore just this file, or all that's under this folder
   replace: Bool,                  // restore a file even if a different one is there
+  keep_old: Bool,                 // keep each file that's replaced, under its name plus .old
 }
   where (folder is none) != (restore is none), "give one of FOLDER and --restore FOLDER",
     restore is none or not moved, "--moved can't be used with --restore",
     restore is not none or only is none, "--only needs --restore",
-    restore is not none or not replace, "--replace needs --restore"
+    restore is not none or not replace, "--replace needs --restore",
+    replace or not keep_old, "--keep-old needs --replace"
 
 Options is cli.Cli {
   folder as "FOLDER",

@@ -7,6 +7,7 @@ import ./assembler
 import ./chunker { Average }
 import ./downloader { Downloader }
 import ./draft { Draft }
+import ./keeper { Keeper, NotKept }
 import ./manifest { Flaw, Hash, Manifest }
 
 // The server is taken for dead once this many files are stuck, with none restored between them.
@@ -17,11 +18,15 @@ pub data Request {
   journal: io.Stat,  // It may be in the folder, and in the backup too.
   only: Text?,       // A file or a folder, with no closing slash.
   may_replace: Bool,
+  keeps_old: Bool,
   average: Average,  // The backup's, if the user knows it.
 }
 
 // In bytes.
 pub data Totals { fetched: Size = 0, skipped: Size = 0 }
+
+// What became of a file that was restored.
+data Outcome { totals: Totals, kept_as: Text? }
 
 pub data Report {
   files_restored: Size = 0,  // This includes those that were already right.
@@ -44,6 +49,7 @@ table Obstacle  | message: LogLine {
 unique type Restorer {
   request: Request,
   client: Downloader,
+  keeper: Keeper?,
   restored: Set<(Int, Int)> = Set(),  // Each file's device and inode.
 }
 
@@ -81,7 +87,8 @@ pub fn run(folder: io.Folder, request: Request) -> Report {
     return Report { stopped_by: "can't list the files: {explain(problem)}" }
   }
 
-  var restorer = Restorer { request, client: Downloader.new() }
+  keeper = if request.keeps_old { Keeper.new(paths) } else { none }
+  var restorer = Restorer { request, client: Downloader.new(), keeper }
   var report = Report {}, stuck_files = 0
   for at, path in paths {
     invariant identical(restorer.request, request)
@@ -91,10 +98,11 @@ pub fn run(folder: io.Folder, request: Request) -> Report {
 
     if not request.includes(path) { continue }
 
-    totals = restorer.restore(folder, path) catch e {
+    outcome = restorer.restore(folder, path) catch e {
       match e {
         Obstacle(obstacle) => report.leave_out(path, obstacle.message)
         Flaw(flaw) => report.leave_out(path, flaw.message)
+        NotKept(not_kept) => report.leave_out(path, not_kept.message())
         io.Error(error) => report.leave_out(path, "{error.reason}")
         downloader.Problem(problem) => {
           if not is_only_about_file(problem) {
@@ -113,7 +121,7 @@ pub fn run(folder: io.Folder, request: Request) -> Report {
       continue
     }
 
-    report.add(path, totals)
+    report.add(path, outcome)
     stuck_files = 0
   }
 
@@ -154,7 +162,7 @@ fn Request.includes(self, path: Str) -> Bool {
   path.strip_prefix(only) is some(rest) and (rest.is_empty() or rest.starts_with("/"))
 }
 
-fn Restorer.restore(edit self, folder: io.Folder, path: Str) -> Totals {
+fn Restorer.restore(edit self, folder: io.Folder, path: Str) -> Outcome {
   claim if succeeds { is_in_place(path) }
   claim if not (old @request).may_replace { io.Folder.rename never called }
   claim identical(@request, old @request)
@@ -162,11 +170,11 @@ fn Restorer.restore(edit self, folder: io.Folder, path: Str) -> Totals {
   check_path(path)
   listed = downloader.get_manifest(path).check()
 
-  var fetched: Size = 0
+  var outcome = Outcome { totals: Totals { skipped: listed.size }, kept_as: none }
   existing = open_existing(folder, path)
   if existing is not some(file) or not listed.matches(file) {
-    if existing is some(different) { @check_replaceable(different) }
-    fetched = @write(folder, listed, existing) catch e {
+    if existing is some(different) { @check_replaceable(different, folder, path) }
+    outcome = @write(folder, listed, existing) catch e {
       give_up(folder, path, is_disk_full: e is io.Error(io.Error { reason: :full, .. }))
       fail e
     }
@@ -175,7 +183,7 @@ fn Restorer.restore(edit self, folder: io.Folder, path: Str) -> Totals {
   draft.discard(folder, path) catch error { warn_of_leftover(error) }
   stat = folder.stat(path) else fail folder.error(path, :missing)
   @restored.add((stat.device, stat.inode))
-  Totals { fetched, skipped: listed.size - fetched }
+  outcome
 }
 
 // An `io.Folder` refuses to leave itself whatever the path, but this saves asking the server.
@@ -196,17 +204,24 @@ fn open_existing(folder: io.Folder, path: Str) -> io.File? {
   folder.open(path)
 }
 
-fn Restorer.check_replaceable(self, file: io.File) {
+fn Restorer.check_replaceable(self, file: io.File, folder: io.Folder, path: Str) {
   if file.stat().is_same_file(@request.journal) { fail Obstacle.own_journal }
 
   // Where case is ignored, two paths can be one name. Hard links are two names, and can be parted.
   found = file_details.metadata_of(file)
   if found.links == 1 and @restored.has((found.device, found.inode)) { fail Obstacle.name_clash }
   if not @request.may_replace { fail Obstacle.differs }
+
+  // The name is chosen after the download, which would be wasted if there's none to be had.
+  if @keeper is some(keeper) { _ = keeper.free_name(folder, path) }
 }
 
-// Returns how many bytes it downloaded.
-fn Restorer.write(edit self, folder: io.Folder, listed: Manifest, take existing: io.File?) -> Size {
+fn Restorer.write(
+  edit self,
+  folder: io.Folder,
+  listed: Manifest,
+  take existing: io.File?,
+) -> Outcome {
   claim if succeeds { was_written(listed.path) }
 
   var unfinished = draft.open(folder, listed, @request.address)
@@ -215,8 +230,13 @@ fn Restorer.write(edit self, folder: io.Folder, listed: Manifest, take existing:
   if take existing is some(file) { sources.push(file) }
 
   fetched = assembler.fill(edit unfinished, listed, sources, @request.average, edit @client)
-  if is_new { unfinished.publish(folder, listed) } else { unfinished.replace(folder, listed) }
-  fetched
+  totals = Totals { fetched, skipped: listed.size - fetched }
+  if not is_new {
+    return Outcome { totals, kept_as: unfinished.replace(folder, listed, @keeper) }
+  }
+
+  unfinished.publish(folder, listed)
+  Outcome { totals, kept_as: none }
 }
 
 // A draft is kept for the next run, unless it would leave no room for the other files.
@@ -238,11 +258,14 @@ pub fn Report.is_complete(self) -> Bool {
   @stopped_by is none and not @has_left_out and @files_restored > 0
 }
 
-fn Report.add(edit self, path: Str, totals: Totals) {
+fn Report.add(edit self, path: Str, outcome: Outcome) {
   @files_restored += 1
-  @totals.fetched += totals.fetched
-  @totals.skipped += totals.skipped
-  Console.print("{printf.replace_control_chars(path)}: {describe_totals(totals)}")
+  @totals.fetched += outcome.totals.fetched
+  @totals.skipped += outcome.totals.skipped
+
+  var line = "{path}: {describe_totals(outcome.totals)}"
+  if outcome.kept_as is some(name) { line.add(", old file kept as {name}") }
+  Console.print(printf.replace_control_chars(line))
 }
 
 fn Report.leave_out(edit self, path: Str, reason: LogLine) {

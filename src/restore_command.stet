@@ -27,6 +27,7 @@ fn run_restore(options: Options, destination: Path) -> restore.Report {
     journal: journal.stat(),
     only: options.only.map(path => copy path.trim_suffix("/")),
     may_replace: options.replace,
+    keeps_old: options.keep_old,
     average: options.chunk_size,
   }
 

@@ -250,6 +250,11 @@ test "a restore that can't begin says why" {
     ("--restore photos --moved", ["--moved", "--restore"]),
     ("photos --only index.db", ["--only", "--restore"]),
     ("photos --replace", ["--replace", "--restore"]),
+    ("--restore photos --keep-old", ["--keep-old", "--replace"]),
+    ("photos --keep-old", ["--keep-old", "--replace"]),
+    ("--restore photos/index.db --replace --keep-old", ["index.db"]),
+    ("photos --replace --keep-old", ["--restore"]),
+    ("--restore photos --replace --keep-old=yes", ["--keep-old"]),
     ("photos --restore out", ["FOLDER", "--restore"]),
     ("", ["FOLDER"]),
   )
@@ -672,5 +677,108 @@ test "the token goes with every request of a restore" {
     expect restore_into("out").exit_code == 0
     expect since.outgoing_calls("POST").map(call => call.header("authorization"))
       == List.filled(4, "Bearer placeholder-token")
+  })
+}
+
+// ## Keeping old files
+
+const keeping = "out --replace --keep-old"
+
+fn stats_in(folder: Path) -> List<io.Stat> {
+  main_host().run_function(() => io.walk(folder, _ => true).map(entry => entry.stat))
+}
+
+fn modified_time(path: Path) -> system.FileTime? {
+  main_host().run_function(() => io.stat(path)?.modified)
+}
+
+test "each file that's replaced is kept, and a second restore changes nothing" {
+  with_backup([("a.txt", "one"), ("d/b.txt", "three"), ("new", "five"), ("same", "four")], () => {
+    write_file("out/a.txt", "mine")
+    write_file("out/d/b.txt", "x")
+    write_file("out/d/b.txt.old", "older")
+    write_file("out/same", "four")
+    in_2020 = system.FileTime.from_seconds(1_600_000_000)
+    main_host().run_function(() => {
+      file_details.chmod("out/a.txt", 0o640)
+      file_details.set_times("out/a.txt", in_2020, in_2020)
+    })
+
+    expect restore_into(keeping) == CommandResult {
+      stdout: """
+        a.txt: 3 bytes fetched, 0 skipped, old file kept as a.txt.old
+        d/b.txt: 5 bytes fetched, 0 skipped, old file kept as d/b.txt.old.2
+        new: 4 bytes fetched, 0 skipped
+        same: 0 bytes fetched, 4 skipped
+        Restored 4 files: 12 bytes fetched, 4 skipped
+
+        """,
+    }
+
+    expect Peers.files.keys().all(name => is_restored(name))
+    expect mode_of("out/a.txt") == 0o640 and mode_of("out/a.txt.old") == 0o640
+    expect read_file("out/a.txt.old") == "mine" and modified_time("out/a.txt.old") == in_2020
+    expect read_file("out/d/b.txt.old") == "older" and read_file("out/d/b.txt.old.2") == "x"
+    expect names_in("out")
+      == ["a.txt", "a.txt.old", "d", "d/b.txt", "d/b.txt.old", "d/b.txt.old.2", "new", "same"]
+
+    before = stats_in("out")
+    run = restore_into(keeping)
+    expect run.exit_code == 0
+    expect run.stdout.ends_with("Restored 4 files: 0 bytes fetched, 16 skipped\n")
+    expect stats_in("out") == before
+
+    expect run_command("out --server {peer_address("vault")} --moved").exit_code == 0
+    expect Peers.files["a.txt.old"] == "mine".bytes
+  })
+}
+
+test "a kept file takes no name that the server lists, even outside --only, nor a dead link's" {
+  with_backup([("a", "one"), ("a.old", "two"), ("a.old.2/x", "six")], () => {
+    write_file("out/a", "mine")
+    Intruder.dead_link.put_at("out/a.old.3")
+
+    run = restore_into("{keeping} --only a")
+    expect run.exit_code == 0
+    expect run.stdout.starts_with("a: 3 bytes fetched, 0 skipped, old file kept as a.old.4\n")
+    expect names_in("out") == ["a", "a.old.3", "a.old.4"]
+    expect is_restored("a") and read_file("out/a.old.4") == "mine" and read_file("nowhere") is none
+  })
+}
+
+test "a file whose kept name would be too long is neither fetched nor replaced" {
+  long = "n".repeat(255)
+  with_backup([(long, "one"), ("z", "two")], () => {
+    for name in [long, "z"] { write_file("out/{name}", "mine") }
+
+    run = restore_into(keeping)
+    expect run.exit_code == 1 and names_not_restored(run) == [long]
+    expect run.stderr.contains("the old file can't be kept: its name would be too long\n")
+    expect run.stdout == """
+      z: 3 bytes fetched, 0 skipped, old file kept as z.old
+      Restored 1 file: 3 bytes fetched, 0 skipped
+
+      """
+    expect read_file("out/{long}") == "mine" and times_asked_for("one") == 0
+    expect names_in("out") == [long, "z", "z.old"]
+  })
+}
+
+test "keeping a file doesn't change which chunks are fetched" {
+  original = noise(1, 9000)
+  edited = concat([original[..4000], "new", original[4000..]])
+  with_backup([("disk.img", original)], () => {
+    write_file("out/disk.img", edited)
+    run = restore_into("{keeping} --chunk-size 256")
+    expect run.stdout.starts_with("disk.img: 516 bytes fetched, 8,484 skipped, old file kept as")
+    expect is_restored("disk.img") and read_file_bytes("out/disk.img.old") == edited
+  })
+}
+
+test "nothing is kept for a file whose download fails" {
+  with_files([("out/a", "mine")], () => {
+    each(Ending.no_chunk, Ending.wrong_chunk).arrange("a")
+    expect names_not_restored(restore_into(keeping)) == ["a"]
+    expect names_in("out") == ["a"] and read_file("out/a") == "mine"
   })
 }
