@@ -55,3 +55,5 @@ None.
 - With `--keep-old`, each file that `--replace` replaces is kept under the first free one of its name plus `.old`, `.old.2`, `.old.3` and so on. A name is taken if anything is there, or if the server lists it or a path under it, even outside `--only`. A file that can't be kept isn't replaced.
 - The old file has its second name, on the disk, before it loses its first (rule 9). So a run that's cut short or fails between the two leaves both. Neither is removed, and the next run keeps the file again under the next free name.
 - What's kept is the file that's there when the download ends. If its kept name would be too long, that's found before any chunk is fetched.
+- The kept file is the old one itself, so it still shares its contents with any other hard links. One that can't be linked, as on FAT or if it's another user's, is copied instead. That takes room for the copy, which gets its permissions and owner as a replacement does. If it doesn't fit, the file's unfinished work is removed.
+- A file that's saved anew while it's being kept, or edited while it's being copied, is reported as not restored.

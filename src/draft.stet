@@ -123,7 +123,7 @@ pub fn Draft.replace(
   replaced = folder.open(listed.path)
   if not file_details.copy_permissions(replaced, @log.file) { fail replaced.error(:denied) }
 
-  kept_as = keeper.map(it => it.keep(replaced, folder, listed.path))
+  kept_as = keeper.map(it => it.keep(replaced, folder, listed.path, @work, "{@name}.old"))
   @work.rename(finished, listed.path, into: folder)
   kept_as
 }

@@ -20,23 +20,59 @@ pub type Keeper { listed: [Text] }
 // `listed` has every path that the server lists, in byte order.
 pub fn Keeper.new(listed: [Text]) -> Keeper { Keeper { listed } }
 
-// Gives `file`, which is open at `path`, a second name, for good. Returns that name.
-pub fn Keeper.keep(self, file: io.File, folder: io.Folder, path: Str) -> Text fails NotKept {
+// Keeps `file`, which is open at `path`, for good, and returns where. If it has to be copied, the
+// copy is at `scratch` in `work` until it's whole.
+pub fn Keeper.keep(
+  self,
+  file: io.File,
+  folder: io.Folder,
+  path: Str,
+  work: io.Folder,
+  scratch: Str,
+) -> Text fails NotKept {
   name = @free_name(folder, path)
   {
-    file_details.make_hard_link_in(folder, path, name)
-    folder.sync(name)
-    folder.sync(path[..path.find_last('/') else 0])
-
-    // Syncs take time, and a file that was saved in its place meanwhile hasn't been kept.
-    if folder.stat(path) is not some(now) or not now.is_same_file(file.stat()) {
-      fail file.error(:changed)
+    was = file.stat()
+    is_linked = link(folder, path, name)
+    if not is_linked {
+      write_copy(file, was, work, scratch)
+      work.rename_new(scratch, name, into: folder)
     }
+
+    // That took time. A link has any edit that was made meanwhile, but a copy doesn't, and neither
+    // has a file that was saved in this one's place.
+    now = folder.stat(path) else fail file.error(:missing)
+    is_kept = if is_linked { now.is_same_file(was) } else { now == was }
+    if not is_kept { fail file.error(:changed) }
   } catch error {
     fail NotKept { reason: error.reason }
   }
 
   name
+}
+
+// Returns false if the file can't have another hard link. It may be on FAT, belong to another user
+// or have too many already.
+fn link(folder: io.Folder, path: Str, name: Str) -> Bool fails io.Error {
+  file_details.make_hard_link_in(folder, path, name) catch error {
+    if error.reason is :unsupported | :denied | :invalid { return false }
+    fail error
+  }
+
+  folder.sync(name)
+  folder.sync(path[..path.find_last('/') else 0])
+  true
+}
+
+fn write_copy(file: io.File, was: io.Stat, work: io.Folder, scratch: Str) fails io.Error {
+  work.remove(scratch)  // An earlier run may have left it.
+  duplicate = work.create_new(scratch, replacing: none)
+  file.read_with(bytes => duplicate.add(bytes))
+  if file.stat() != was { fail file.error(:changed) }
+
+  if not file_details.copy_permissions(file, duplicate) { fail file.error(:denied) }
+  file_details.set_metadata(duplicate, modified: was.modified)
+  duplicate.sync()
 }
 
 // Returns the first of `path.old`, `path.old.2` and so on that neither the folder nor the server

@@ -38,11 +38,26 @@ test "the numbers go on past 9, though the list has 10 before 2" {
   expect Keeper.new(listed).free_name(out(), "a") == "a.old.12"
 }
 
+fn keep_a(file: io.File) -> Text {
+  Keeper.new([]).keep(file, out(), "a", io.Folder.open_or_create("out/work"), "copy")
+}
+
+test "a file that can't be linked is copied, whatever an earlier run left" {
+  out().save("a", "mine")
+  out().make_folders("work")
+  out().save("work/copy", "left over", mode: 0o400)
+  FileControl.link_in.answer_next(:failed(each(:unsupported, :denied, :invalid)))
+
+  expect keep_a(out().open("a")) == "a.old" and out().read("a.old") == "mine".bytes
+  expect out().stat("a.old")?.inode != out().stat("a")?.inode
+}
+
 test "a file that has lost its name to another isn't taken for kept" {
+  Fs.supports_links = each(true, false)
   out().save("a", "mine")
   file = out().open("a")
   out().save("a", "newer")
-  expect Keeper.new([]).keep(file, out(), "a") fails NotKept { reason: :changed }
+  expect keep_a(file) fails NotKept { reason: :changed }
 }
 
 test "a name may be as long as the disk allows, and no longer" {

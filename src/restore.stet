@@ -175,7 +175,9 @@ fn Restorer.restore(edit self, folder: io.Folder, path: Str) -> Outcome {
   if existing is not some(file) or not listed.matches(file) {
     if existing is some(different) { @check_replaceable(different, folder, path) }
     outcome = @write(folder, listed, existing) catch e {
-      give_up(folder, path, is_disk_full: e is io.Error(io.Error { reason: :full, .. }))
+      is_disk_full =
+        e is io.Error(io.Error { reason: :full, .. }) | NotKept(NotKept { reason: :full })
+      give_up(folder, path, is_disk_full)
       fail e
     }
   }

@@ -573,14 +573,17 @@ test "a kill or a power cut at any point costs at most one batch" {
   })
 }
 
+fn use_fat_disk() {
+  main_host().edit_disk(disk => {
+    disk.fixed_mode = 0o755
+    disk.supports_links = false
+    disk.supports_new_renames = false
+  })
+}
+
 test "a disk with no modes, links or exclusive renames can be restored to, and carried on" {
   with_backup([("a", "1"), ("big", noise(1, 20_000))], () => {
-    main_host().edit_disk(disk => {
-      disk.fixed_mode = 0o755
-      disk.supports_links = false
-      disk.supports_new_renames = false
-    })
-
+    use_fat_disk()
     write_file("out/big", "mine")
     fetched = Interruption.kill.cut_short("out --replace --only big")
     expect restore_into("out --replace").exit_code == 0 and not was_any_asked_for(fetched)
@@ -780,5 +783,20 @@ test "nothing is kept for a file whose download fails" {
     each(Ending.no_chunk, Ending.wrong_chunk).arrange("a")
     expect names_not_restored(restore_into(keeping)) == ["a"]
     expect names_in("out") == ["a"] and read_file("out/a") == "mine"
+  })
+}
+
+test "on a disk with no links, a file is kept if there's room, and costs the others none if not" {
+  with_backup([("big", noise(1, 10_000)), ("c", noise(2, 25_000))], () => {
+    use_fat_disk()
+    write_file("out/big", noise(3, 50_000))
+    write_file("out/c", "mine")
+    main_host().edit_disk(disk => { disk.free_bytes = 30_000 })
+
+    run = restore_into(keeping)
+    expect run.exit_code == 1 and names_not_restored(run) == ["big"]
+    expect names_in("out") == ["big", "c", "c.old"]
+    expect read_file_bytes("out/big") == noise(3, 50_000)
+    expect is_restored("c") and read_file("out/c.old") == "mine"
   })
 }
