@@ -72,7 +72,14 @@ pub fn Draft.file(self) -> read io.File { @log.file }
 
 pub fn Draft.add(edit self, bytes: [u8]) fails io.Error { @log.add(bytes) }
 
-pub fn Draft.sync(edit self) fails io.Error { @log.sync() }
+// What a failed sync lost still reads back, so the next run would carry on from it. The appender
+// cuts it off, but on a failing disk that may take a second try.
+pub fn Draft.sync(edit self) fails io.Error {
+  @log.sync() catch error {
+    @log.cut_to(@log.synced_size) catch _ {}  // The first failure is the one to report.
+    fail error
+  }
+}
 
 // Gives the draft its name, for good. Fails with `exists` if that's taken.
 pub fn Draft.publish(take self, folder: io.Folder, listed: Manifest) fails io.Error {
@@ -84,7 +91,12 @@ pub fn Draft.publish(take self, folder: io.Folder, listed: Manifest) fails io.Er
   }
 
   claim succeeds == (io.Folder.rename_new returned _)
-  claim never uses files except [files.read, io.Appender.sync, io.Folder.rename_new]
+  claim never uses files except [
+    files.read,
+    io.Appender.sync,
+    io.Appender.cut_to,
+    io.Folder.rename_new,
+  ]
 
   @finish(listed)
   @work.rename_new(@name, listed.path, into: folder)
@@ -108,6 +120,7 @@ pub fn Draft.replace(
   claim never uses files except [
     files.read,
     io.Appender.sync,
+    io.Appender.cut_to,
     io.Folder.rename,
     file_details.copy_permissions,
     Keeper.keep,
@@ -138,7 +151,7 @@ spec fn is_finished(name: Str, listed: Manifest) -> Bool {
 
 // Fails with `changed` if the draft doesn't read back as the file that the manifest lists.
 fn Draft.finish(edit self, listed: Manifest) fails io.Error {
-  @log.sync()
+  @sync()
   if not listed.matches(@log.file) { fail @log.file.error(:changed) }
 }
 

@@ -565,6 +565,21 @@ test "whatever fails, a file is as it was or whole, and the next restore finishe
   })
 }
 
+test "what a failed sync lost isn't carried on from, though cutting it off failed at first" {
+  with_backup([("a", "one")], () => {
+    write_file("out/a", "mine")
+    faults = "error(Disk.sync_yielding, 7, failed(other)), error(Disk.size, 2, failed(other)), "
+      + "late_power_loss(after_failed_sync, 1)"
+    first = simulate(replay: faults, () => run_command(restore_words("out --replace")))
+    expect first.exit_code == 1
+
+    expect restore_into("out --replace").exit_code == 0
+    main_host().power_loss()
+    main_host().start()
+    expect is_restored("a")
+  })
+}
+
 test "a kill or a power cut at any point costs at most one batch" {
   with_backup([("a", noise(1, 12_000))], () => {
     _ = simulate(only: [:crash, :power_loss], () => run_command(restore_words("out")))
