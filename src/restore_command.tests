@@ -815,3 +815,62 @@ test "on a disk with no links, a file is kept if there's room, and costs the oth
     expect is_restored("c") and read_file("out/c.old") == "mine"
   })
 }
+
+// `read_file` finds a file with hard links under only one of its names.
+fn text_of(name: Str) -> Text { main_host().run_function(() => io.read_text("out/{name}")) }
+
+// The contents of each file that was kept for out/a, in order.
+fn kept_for_a() -> List<Text> {
+  names_in("out").filter(name => name.starts_with("a.old")).map(name => text_of(name))
+}
+
+test "whatever fails, a file stays under its name until it's kept, and the next restore finishes" {
+  has_links = each(true, false)
+  with_backup([("a", "one")], () => {
+    main_host().edit_disk(disk => { disk.supports_links = has_links })
+    write_file("out/a", "mine")
+    write_file("out/a.old", "older")
+    main_host().run_function(() => {
+      file_details.chmod("out/a", 0o440)
+      io.sync_tree("out")
+    })
+
+    modified = modified_time("out/a")
+    first = simulate(() => run_command(restore_words(keeping)))
+    expect text_of("a") == "mine" or (is_restored("a") and kept_for_a() == ["older", "mine"])
+    expect first.exit_code != 0 or is_restored("a")
+
+    expect restore_into(keeping).exit_code == 0
+    main_host().power_loss()
+    main_host().start()
+    expect is_restored("a") and mode_of("out/a") == 0o440
+    expect kept_for_a() == ["older", "mine"] or kept_for_a() == ["older", "mine", "mine"]
+    for name in names_in("out")[2..] {
+      expect mode_of("out/{name}") == 0o440 and modified_time("out/{name}") == modified
+    }
+  })
+}
+
+test "two restores that keep old files in one folder, with two journals, lose nothing" {
+  with_backup([("a", "one")], () => {
+    write_file("out/a", "mine")
+    runs = simulate(only: [], () => tasks.map_index(2, at => {
+      run_command("--restore {keeping} --server {peer_address("vault")} --journal j{at}")
+    }))
+
+    // The second may have compared the file before the first replaced it.
+    expect kept_for_a() == ["mine"] or kept_for_a() == ["mine", "one"]
+    expect runs.any(run => run.exit_code == 0) and is_restored("a")
+    expect runs.all(run => run.exit_code == 0 or names_not_restored(run) == ["a"])
+  })
+}
+
+test "on a disk that ignores case, a kept file that's in another's place is kept again" {
+  with_backup([("a", "one"), ("a.OLD", "two")], () => {
+    main_host().edit_disk(disk => { disk.ignores_case = true })
+    write_file("out/a", "mine")
+    run = restore_into(keeping)
+    expect run.exit_code == 0 and run.stdout.contains("old file kept as a.OLD.old\n")
+    expect ["a", "a.OLD", "a.OLD.old"].map(name => text_of(name)) == ["one", "two", "mine"]
+  })
+}
