@@ -123,7 +123,7 @@ pub fn Draft.replace(
     io.Appender.cut_to,
     io.Folder.rename,
     file_details.copy_permissions,
-    Keeper.keep,
+    Keeper.replace,
   ]
 
   @finish(listed)
@@ -136,9 +136,12 @@ pub fn Draft.replace(
   replaced = folder.open(listed.path)
   if not file_details.copy_permissions(replaced, @log.file) { fail replaced.error(:denied) }
 
-  kept_as = keeper.map(it => it.keep(replaced, folder, listed.path, @work, "{@name}.old"))
+  if keeper is some(given) {
+    return given.replace(replaced, folder, listed.path, "{work_path(listed.path)}/{finished}")
+  }
+
   @work.rename(finished, listed.path, into: folder)
-  kept_as
+  none
 }
 
 // The draft is on the disk, and has been read back and found to match the manifest.

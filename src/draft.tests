@@ -59,6 +59,7 @@ test "a file that's replaced keeps its permissions through a power cut" {
 
 test "a file that's kept has its contents, permissions and time, through a power cut" {
   Fs.supports_links = each(true, false)
+  Fs.supports_swaps = each(true, false)
   listed = manifest_of("d/a", "one")
   out().make_folders("d")
   out().save("d/a", "mine", mode: 0o750, durable: false)

@@ -20,35 +20,53 @@ pub type Keeper { listed: [Text] }
 // `listed` has every path that the server lists, in byte order.
 pub fn Keeper.new(listed: [Text]) -> Keeper { Keeper { listed } }
 
-// Keeps `file`, which is open at `path`, for good, and returns where. If it has to be copied, the
-// copy is at `scratch` in `work` until it's whole.
-pub fn Keeper.keep(
-  self,
-  file: io.File,
-  folder: io.Folder,
-  path: Str,
-  work: io.Folder,
-  scratch: Str,
-) -> Text fails NotKept {
+// Puts the file at `staged` in the place of `file`, which is open at `path`, for good. Returns
+// where what it replaced is kept.
+pub fn Keeper.replace(self, file: io.File, folder: io.Folder, path: Str, staged: Str) -> Text
+    fails NotKept | io.Error {
+  kept = @keep(file, folder, path, scratch: "{staged}.old")
+
+  // Unlike a rename, a swap doesn't destroy a file that was saved at the last moment. Some disks
+  // can't swap, and a file that's open for writing isn't swapped.
+  is_swapped = folder.swap(staged, path) catch io.Error { reason: :busy, .. } { false }
+  if not is_swapped {
+    folder.rename(staged, path)
+    return kept.name
+  }
+
+  if kept.covers(folder.stat(staged)) { return kept.name }
+  name = @free_name(folder, path)
+  folder.rename_new(staged, name)
+  name
+}
+
+// A hard link to a file, or a copy of it as it `was`.
+data Kept { name: Text, was: io.Stat, is_linked: Bool }
+
+// Returns true if nothing is lost with the file that `found` describes. A link has any later edit,
+// but a copy doesn't, and neither has a file that was saved in the first one's place.
+fn Kept.covers(self, found: io.Stat?) -> Bool {
+  found is some(now) and if @is_linked { now.is_same_file(@was) } else { now == @was }
+}
+
+// If the file has to be copied, the copy is at `scratch` until it's whole.
+fn Keeper.keep(self, file: io.File, folder: io.Folder, path: Str, scratch: Str) -> Kept
+    fails NotKept {
   name = @free_name(folder, path)
   {
     was = file.stat()
     is_linked = link(folder, path, name)
     if not is_linked {
-      write_copy(file, was, work, scratch)
-      work.rename_new(scratch, name, into: folder)
+      write_copy(file, was, folder, scratch)
+      folder.rename_new(scratch, name)
     }
 
-    // That took time. A link has any edit that was made meanwhile, but a copy doesn't, and neither
-    // has a file that was saved in this one's place.
-    now = folder.stat(path) else fail file.error(:missing)
-    is_kept = if is_linked { now.is_same_file(was) } else { now == was }
-    if not is_kept { fail file.error(:changed) }
+    kept = Kept { name, was, is_linked }
+    if not kept.covers(folder.stat(path)) { fail file.error(:changed) }
+    kept
   } catch error {
     fail NotKept { reason: error.reason }
   }
-
-  name
 }
 
 // Returns false if the file can't have another hard link. It may be on FAT, belong to another user
@@ -64,9 +82,9 @@ fn link(folder: io.Folder, path: Str, name: Str) -> Bool fails io.Error {
   true
 }
 
-fn write_copy(file: io.File, was: io.Stat, work: io.Folder, scratch: Str) fails io.Error {
-  work.remove(scratch)  // An earlier run may have left it.
-  duplicate = work.create_new(scratch, replacing: none)
+fn write_copy(file: io.File, was: io.Stat, folder: io.Folder, scratch: Str) fails io.Error {
+  folder.remove(scratch)  // An earlier run may have left it.
+  duplicate = folder.create_new(scratch, replacing: none)
   file.read_with(bytes => duplicate.add(bytes))
   if file.stat() != was { fail file.error(:changed) }
 

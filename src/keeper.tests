@@ -38,18 +38,19 @@ test "the numbers go on past 9, though the list has 10 before 2" {
   expect Keeper.new(listed).free_name(out(), "a") == "a.old.12"
 }
 
-fn keep_a(file: io.File) -> Text {
-  Keeper.new([]).keep(file, out(), "a", io.Folder.open_or_create("out/work"), "copy")
+fn replace_a(file: io.File) -> Text {
+  out().save("staged", "one")
+  Keeper.new([]).replace(file, out(), "a", "staged")
 }
 
 test "a file that can't be linked is copied, whatever an earlier run left" {
   out().save("a", "mine")
-  out().make_folders("work")
-  out().save("work/copy", "left over", mode: 0o400)
+  out().save("staged.old", "left over", mode: 0o400)
   FileControl.link_in.answer_next(:failed(each(:unsupported, :denied, :invalid)))
 
-  expect keep_a(out().open("a")) == "a.old" and out().read("a.old") == "mine".bytes
-  expect out().stat("a.old")?.inode != out().stat("a")?.inode
+  file = out().open("a")
+  expect replace_a(file) == "a.old" and out().read("a.old") == "mine".bytes
+  expect out().stat("a.old")?.inode != file.stat().inode
 }
 
 test "a file that has lost its name to another isn't taken for kept" {
@@ -57,7 +58,15 @@ test "a file that has lost its name to another isn't taken for kept" {
   out().save("a", "mine")
   file = out().open("a")
   out().save("a", "newer")
-  expect keep_a(file) fails NotKept { reason: :changed }
+  expect replace_a(file) fails NotKept { reason: :changed }
+  expect out().read("a") == "newer".bytes
+}
+
+test "a file that's open for writing is replaced, and later writes go to the kept one" {
+  writer = out().open_to_write("a")
+  expect replace_a(out().open("a")) == "a.old"
+  writer.add("mine")
+  expect out().read("a") == "one".bytes and out().read("a.old") == "mine".bytes
 }
 
 test "a name may be as long as the disk allows, and no longer" {

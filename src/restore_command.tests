@@ -825,9 +825,13 @@ fn kept_for_a() -> List<Text> {
 }
 
 test "whatever fails, a file stays under its name until it's kept, and the next restore finishes" {
-  has_links = each(true, false)
+  (has_links, has_swaps) = (each(true, false), each(true, false))
   with_backup([("a", "one")], () => {
-    main_host().edit_disk(disk => { disk.supports_links = has_links })
+    main_host().edit_disk(disk => {
+      disk.supports_links = has_links
+      disk.supports_swaps = has_swaps
+    })
+
     write_file("out/a", "mine")
     write_file("out/a.old", "older")
     main_host().run_function(() => {
@@ -848,6 +852,50 @@ test "whatever fails, a file stays under its name until it's kept, and the next 
     for name in names_in("out")[2..] {
       expect mode_of("out/{name}") == 0o440 and modified_time("out/{name}") == modified
     }
+  })
+}
+
+// What the user does while out/a is being restored.
+type Meddling = take_kept_name | edit_in_place | save_anew
+
+// Returns false if it was too late to write anything.
+fn Meddling.write(self, text: Str) -> Bool {
+  main_host().run_function(() => {
+    if self == :take_kept_name and io.exists("out/a.old") { return false }
+    match self {
+      :take_kept_name => io.save("out/a.old", text)
+      :edit_in_place => io.open_to_write("out/a").write_at(0, text)
+      :save_anew => io.save("out/a", text)
+    }
+
+    true
+  })
+}
+
+test "what the user writes at any point in a restore isn't lost" {
+  (meddling, has_links) = (each(Meddling.all), each(true, false))
+  with_backup([("a", "one")], () => {
+    main_host().edit_disk(disk => { disk.supports_links = has_links })
+
+    // Each run has the write one file operation later, until it would come after the last.
+    for operation in 1..1000 {
+      main_host().run_function(() => io.remove_tree("out"))
+      write_file("out/a", "mine")
+      (run, did_write) = sim.pause_at_file_operation(
+        operation,
+        1m,
+        () => restore_into(keeping),
+        _ => meddling.write("newer"),
+      )
+
+      left = kept_for_a() + [text_of("a")]
+      expect left.has("newer") == (did_write == true)
+      expect meddling != :take_kept_name or left.has("mine")
+      expect run.exit_code == 0 or (names_not_restored(run) == ["a"] and text_of("a") != "one")
+      if did_write is none { return }
+    }
+
+    panic("the run has more file operations than were tried")
   })
 }
 
