@@ -111,10 +111,17 @@ pub fn Draft.replace(
   keeper: Keeper? = none,
 ) -> Text? fails io.Error | NotKept {
   claim before io.Folder.rename(_, _, _) { is_finished(old @log.file.name, listed) }
-  claim if succeeds {
+  claim before io.Folder.swap(_, _, _) { is_finished(old @log.file.name, listed) }
+  claim if succeeds and keeper is none {
     last io.Folder.rename(_, _, to, _, into) returned _
       and to == listed.path
       and into?.name == folder.name
+  }
+
+  claim if succeeds and keeper is not none {
+    last Keeper.replace(_, _, within, path) returned _
+      and within.name == folder.name
+      and path == listed.path
   }
 
   claim never uses files except [

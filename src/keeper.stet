@@ -24,6 +24,19 @@ pub fn Keeper.new(listed: [Text]) -> Keeper { Keeper { listed } }
 // where what it replaced is kept.
 pub fn Keeper.replace(self, file: io.File, folder: io.Folder, path: Str, staged: Str) -> Text
     fails NotKept | io.Error {
+  claim if succeeds {
+    io.Folder.swap(from: staged, to: path) returned true
+      or io.Folder.rename(from: staged, to: path) returned _
+  }
+
+  claim never uses files except [
+    files.read,
+    Keeper.keep,
+    io.Folder.swap,
+    io.Folder.rename,
+    io.Folder.rename_new,
+  ]
+
   kept = @keep(file, folder, path, scratch: "{staged}.old")
 
   // Unlike a rename, a swap doesn't destroy a file that was saved at the last moment. Some disks
@@ -52,6 +65,27 @@ fn Kept.covers(self, found: io.Stat?) -> Bool {
 // If the file has to be copied, the copy is at `scratch` until it's whole.
 fn Keeper.keep(self, file: io.File, folder: io.Folder, path: Str, scratch: Str) -> Kept
     fails NotKept {
+  // It has made a link and synced it, or named a finished copy. Neither call replaces anything.
+  claim if succeeds {
+    (any file_details.make_hard_link_in(_, from, to) returned _ {
+      from == path and to == result.name
+    }) or io.Folder.rename_new(from: scratch, to: result.name) returned _
+  }
+
+  claim if succeeds {
+    after file_details.make_hard_link_in returned _ { io.Folder.sync returned _ }
+  }
+
+  claim before io.Folder.rename_new(_, from) { write_copy(scratch: from) returned _ }
+  claim before io.Folder.remove(_, removed) { removed == scratch }
+  claim never uses files except [
+    files.read,
+    file_details.make_hard_link_in,
+    io.Folder.sync,
+    io.Folder.rename_new,
+    write_copy,
+  ]
+
   name = @free_name(folder, path)
   {
     was = file.stat()

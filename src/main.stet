@@ -70,13 +70,15 @@ claim before backup.run(folder, path, _, journal) {
 claim never uses Uploader.back_up except [backup.run]
 claim never uses Journal.remember except [backup.run]
 
-// A restore's --only and --replace are those of the command line.
+// A restore's --only, --replace and --keep-old are those of the command line.
 claim before restore.run(_, request) {
   any cli.read<Options> returned options {
-    request.may_replace == options.replace and match (request.only, options.only) {
-      (some(only), some(typed)) => typed == only or typed == "{only}/"
-      (only, _) => only is none and options.only is none
-    }
+    request.may_replace == options.replace
+      and request.keeps_old == options.keep_old
+      and match (request.only, options.only) {
+        (some(only), some(typed)) => typed == only or typed == "{only}/"
+        (only, _) => only is none and options.only is none
+      }
   }
 }
 

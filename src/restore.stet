@@ -66,7 +66,18 @@ pub fn run(folder: io.Folder, request: Request) -> Report {
   claim if result.is_complete() { downloader.list_paths returned _ }
 
   // Without --replace, nothing that's there loses its name.
-  claim if not request.may_replace { io.Folder.rename never called }
+  claim if not request.may_replace {
+    io.Folder.rename never called and io.Folder.swap never called
+  }
+
+  // With --keep-old, nothing loses its name until it's been kept, apart from an earlier run's
+  // draft.
+  claim before io.Folder.rename(_, from, to) {
+    not request.keeps_old or was_kept(to) or to == "{from}.finished"
+  }
+
+  claim before io.Folder.swap(_, _, to) { was_kept(to) }
+  claim if not request.keeps_old { Keeper.replace never called }
 
   // It changes files only by way of `folder`, and no path or link can lead out of an `io.Folder`.
   claim never uses files except [
@@ -92,6 +103,7 @@ pub fn run(folder: io.Folder, request: Request) -> Report {
   var report = Report {}, stuck_files = 0
   for at, path in paths {
     invariant identical(restorer.request, request)
+    invariant (restorer.keeper is not none) == request.keeps_old
     invariant if not report.has_left_out {
       every earlier in paths[..at] { is_dealt_with(earlier, request) }
     }
@@ -155,6 +167,8 @@ spec fn was_written(path: Str) -> Bool {
     or (any Draft.replace(_, _, listed) returned _ { listed.path == path })
 }
 
+spec fn was_kept(path: Str) -> Bool { Keeper.keep(path: path) returned _ }
+
 fn Request.includes(self, path: Str) -> Bool {
   claim result == (@only is not some(only) or path == only or path.starts_with("{only}/"))
 
@@ -164,7 +178,10 @@ fn Request.includes(self, path: Str) -> Bool {
 
 fn Restorer.restore(edit self, folder: io.Folder, path: Str) -> Outcome {
   claim if succeeds { is_in_place(path) }
-  claim if not (old @request).may_replace { io.Folder.rename never called }
+  claim if not (old @request).may_replace {
+    io.Folder.rename never called and io.Folder.swap never called
+  }
+
   claim identical(@request, old @request)
 
   check_path(path)
