@@ -51,11 +51,15 @@ def run(exit_code, *words, **options):
     return done
 
 
-def back_up(files, *words):
+def write_files(folder, files):
     for name, contents in files.items():
-        file = pathlib.Path("data", name)
+        file = pathlib.Path(folder, name)
         file.parent.mkdir(parents=True, exist_ok=True)
         file.write_bytes(contents)
+
+
+def back_up(files, *words):
+    write_files("data", files)
     run(0, "data", *words, journal="backups")
 
 
@@ -109,6 +113,50 @@ with fresh_server("an edited file") as vault:
     back_up({"disk.img": edited})  # This shows how the edited file is cut.
     assert asked_for(vault) == [name for name in original if name not in chunks_of(vault, "disk.img")]
 
+KEEPING = ("--restore", "out", "--replace", "--keep-old")
+
+with fresh_server("old files") as vault:
+    files = {"a.txt": b"one", "d/b.txt": b"three", "new": b"five", "same": b"four"}
+    back_up(files)
+    write_files("out", {"a.txt": b"mine", "d/b.txt": b"x", "d/b.txt.old": b"older", "same": b"four"})
+    in_2020 = 1_600_000_000_123_456_789
+    os.chmod("out/a.txt", 0o640)
+    os.utime("out/a.txt", ns=(in_2020, in_2020))
+    modified = os.stat("out/a.txt").st_mtime_ns
+
+    with open("out/d/b.txt", "ab"):  # A file that's open for writing takes another route.
+        assert run(0, *KEEPING).stdout.splitlines() == [
+            "a.txt: 3 bytes fetched, 0 skipped, old file kept as a.txt.old",
+            "d/b.txt: 5 bytes fetched, 0 skipped, old file kept as d/b.txt.old.2",
+            "new: 4 bytes fetched, 0 skipped",
+            "same: 0 bytes fetched, 4 skipped",
+            "Restored 4 files: 12 bytes fetched, 4 skipped",
+        ]
+    files |= {"a.txt.old": b"mine", "d/b.txt.old": b"older", "d/b.txt.old.2": b"x"}
+    assert files_in("out") == files
+    assert [stat.S_IMODE(os.stat(path).st_mode) for path in ("out/a.txt", "out/a.txt.old")] == [0o640, 0o640]
+    assert os.stat("out/a.txt.old").st_mtime_ns == modified and os.stat("out/a.txt.old").st_nlink == 1
+
+    assert run(0, *KEEPING).stdout.endswith("Restored 4 files: 0 bytes fetched, 16 skipped\n")
+    assert files_in("out") == files
+
+with fresh_server("taken names") as vault:
+    back_up({"a": b"one", "a.old": b"two", "a.old.2/x": b"six"})
+    write_files("out", {"a": b"mine"})
+    os.symlink("nowhere", "out/a.old.3")
+    assert run(0, *KEEPING, "--only", "a").stdout.startswith("a: 3 bytes fetched, 0 skipped, old file kept as a.old.4\n")
+    assert sorted(os.listdir("out")) == ["a", "a.old.3", "a.old.4"]
+    assert files_in("out") == {"a": b"one", "a.old.4": b"mine"}
+
+with fresh_server("a long name") as vault:
+    long = "n" * 255
+    back_up({long: b"one", "z": b"two"})
+    write_files("out", {long: b"mine", "z": b"mine"})
+    done = run(1, *KEEPING)
+    assert f'"{long}": not restored' in done.stderr, done
+    assert done.stdout == "z: 3 bytes fetched, 0 skipped, old file kept as z.old\nRestored 1 file: 3 bytes fetched, 0 skipped\n"
+    assert files_in("out") == {long: b"mine", "z": b"two", "z.old": b"mine"}
+
 with fresh_server("a kill") as vault:
     files = {"big": noise(20_000_000)}
     back_up(files)
@@ -135,6 +183,11 @@ with fresh_server("odd names") as vault:
     assert files_in("out") == files
     run(0, "--restore", "part", "--only", os.fsdecode(b"bad\xff"))
     assert list(files_in("part")) == names[:1]
+
+    write_files("mine", dict.fromkeys(names, b"mine"))
+    assert len(run(1, "--restore", "mine", "--replace", "--keep-old").stdout.splitlines()) == len(names)
+    kept = {f"{name}.old": b"mine" for name in names if name != "日" * 85}
+    assert files_in("mine") == files | kept | {"日" * 85: b"mine"}
 
     os.mkdir("elsewhere")
     os.symlink("../elsewhere", "out/l")
