@@ -117,6 +117,16 @@ fn link(folder: io.Folder, path: Str, name: Str) -> Bool fails io.Error {
 }
 
 fn write_copy(file: io.File, was: io.Stat, folder: io.Folder, scratch: Str) fails io.Error {
+  claim never uses files except [
+    files.read,
+    io.Folder.remove,
+    io.Folder.create_new,
+    io.File.add,
+    io.File.sync,
+    file_details.copy_permissions,
+    file_details.set_metadata,
+  ]
+
   folder.remove(scratch)  // An earlier run may have left it.
   duplicate = folder.create_new(scratch, replacing: none)
   file.read_with(bytes => duplicate.add(bytes))
