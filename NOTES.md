@@ -1,7 +1,7 @@
 # Notes
 
 ## Open questions
-None.
+- Rule 9 has one known gap, which README.md describes: unfinished work that the disk failed to sync, and that its run couldn't cut off, is carried on from. Copying that work on every resumed restore would close the gap, but takes its time and room again. Is that worth it?
 
 ## Rules that must always hold
 1. Joining the chunks that a file's manifest lists gives back the file exactly.
@@ -56,5 +56,5 @@ None.
 - The old file has its second name, on the disk, before it loses its first (rule 9). So a run that's cut short or fails between the two leaves both. Neither is removed, and the next run keeps the file again under the next free name.
 - What's kept is the file that's there when the download ends. If its kept name would be too long, that's found before any chunk is fetched.
 - The kept file is the old one itself, so it still shares its contents with any other hard links. One that can't be linked, as on FAT or if it's another user's, is copied instead. That takes room for the copy, which gets its permissions and owner as a replacement does. If it doesn't fit, the file's unfinished work is removed.
-- A file that's saved anew while it's being kept, or edited while it's being copied, is reported as not restored. If that comes in the instant before it's replaced, the newer version is kept too, and its line gives that name.
+- A file that's saved anew while it's being kept, or edited while it's being copied, is reported as not restored. So is one whose kept name is taken just then. If a save comes in the instant before it's replaced, the newer version is kept too, and its line gives that name.
 - On a disk that ignores case, a kept name can be that of a listed file in another case. The kept file is then replaced in its turn, and kept again.
