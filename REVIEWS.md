@@ -36,3 +36,41 @@ Each of these was seen, and could hurt a user. The first six are gaps that READM
 - **A file that later became a folder comes back as the old file,** and the folder's files are reported as not restored. README.md's way around it works, but no whole restore of that address can exit with 0 again.
 - **In repetitive data, an insertion can resend all the rest of the file,** though SPEC.md and rule 3 say that only nearby chunks change. Four bytes inserted in the middle of ten minutes of a 440 Hz tone (16-bit stereo, 106 MB) sent 53 MB. In random data and in text they sent under 0.2 MB. Cutting at the maximum size is part of the design, so it may be enough to state the limit.
 - **A sparse file comes back at its full size,** which isn't mentioned anywhere. One that took 84 KB took 1.3 GB once restored, so a restore may not fit on the disk that it came from.
+
+## 2027-01-07, of 4122024
+
+Two more bugs. Neither loses a backup. The code hasn't changed since the review above, whose findings still stand.
+
+### What was tried
+This looked where that review didn't. The built program gave the right answers for:
+- **Permissions,** with root's capabilities dropped so that modes apply: read-only, unreadable, sticky and set-group-ID folders, read-only files and other users' files, and four umasks.
+- **Replies:** a `Retry-After` of up to 15 minutes and malformed ones, an early 413, 100, 103, 201, 202 and 302, extra fields, upper-case hashes, an untrusted certificate, broken TLS handshakes, and an upload at 2 KB a second.
+- **The process:** SIGTERM, SIGINT and SIGHUP, a stop of 150 s, closed and full outputs, limits on file size and open files, empty environment variables, and its own journal or log in the folder.
+- **Files:** 60,000 in one folder, and ones swapped for pipes, links and folders after the listing.
+- **637 random histories** of edits, backups and `--keep-old` restores, with hard links, `--only`, and up to three restores killed at once. No file was wrong or lost, and each backup's totals added up.
+
+A disk that ignores case was only simulated. Read errors and a full disk were injected with strace.
+
+### Bugs
+
+1. **Over https, a slow link times out after 10 seconds and not 2 minutes, so nothing is backed up or restored.**
+   - Input: back up one file of 3 bytes to an https server with a trusted certificate, through a relay that loses nothing but delays everything by 6 s each way, as a congested link does.
+   - Right: it exits with 0, as it does in 36 s over http through the same relay. NOTES.md says that "a call times out only if it makes no progress for 2 minutes", and a slow link is what SPEC.md is for. With a token, a remote server has to be https.
+   - Seen: each of ten connections is dropped after 10.0 s, with "the TLS handshake timed out". The server gets no request, and the run exits with 3 after 281 s. A restore does the same. So does a backup with no delay at a steady 100 bytes a second, which takes 15 s over http. With 4 s each way, https works.
+
+2. **On a disk that ignores case, `--replace` can undo a file that it has just reported as restored, and exit with 0.** The file has to have a second hard link.
+   - Input, on the simulated disk with `ignores_case`: the server has `A` ("one") and `a` ("two"), as it would after `a` was renamed and edited. `out/A` holds "one", and has a hard link outside `out`. Run `--restore out --replace`.
+   - Right: `A` still holds "one", `a` is reported as not restored, and it exits with 1, as it does without the link. NOTES.md says that `--replace` doesn't "replace a file that this run has restored under another spelling", and rule 11 forbids the success.
+   - Seen: it prints `A: 0 bytes fetched, 3 skipped`, `a: 3 bytes fetched, 0 skipped` and `Restored 2 files`, warns of nothing, and exits with 0. `out` has just `A`, which now holds "two".
+
+### For the owner to decide
+Each of these was seen, and could hurt a user. The first six follow from what README.md or NOTES.md says.
+
+- **Where case is ignored, an old spelling can replace the current file,** with no hard link too. With `A` ("old") and `a` ("new") on the server and `out/a` already right, `--replace` left "old" in it, reported `a` as not restored, and exited with 1. `--only a` gets it back.
+- **`--replace` can't mend a file that has a read error,** though a bad sector is a common reason to restore. It says only "the system reported an error", and the user has to move the file away. A read error in the hidden unfinished work blocks its file in the same way, on every run, and the message doesn't name that work.
+- **A backup can exit with 0 and not be restorable.** After a chunk was emptied on the server, a backup succeeded and sent nothing, even with the journal deleted. Only a restore finds such damage, and no option sends the chunk again.
+- **Short runs never reach a new file behind many old ones,** since each run posts every manifest again from the top. With 300 unchanged files, two runs that were killed after 20 s each got through about 180. At the default rate, 60,000 files would take 100 minutes before the run got past them.
+- **A large file that's added to all the time is never backed up.** One of 200 MB that gained a line every 50 ms was left out of three runs in three, with exit code 1.
+- **Failing at the last step can be costly.** A disk that was full only when the file got its name cost the whole 20 MB download. And where another user's file in a sticky folder couldn't be replaced, each `--keep-old` run left one more kept name (`b.old`, `b.old.2`) without mentioning it.
+- **`--replace` drops a file's `user.*` extended attributes,** such as tags, without a word. No backup has them.
+- **Over https, a reply needs a length, chunked encoding or a clean TLS close,** which README.md doesn't ask of the server. A Python server that just closed the connection worked over http. Over https the run stopped with 3 after three minutes.
