@@ -183,7 +183,7 @@ test "a file that became a folder comes back as the file, unless the folder is m
 
 test "--replace doesn't undo one file with another, on a disk that ignores case" {
   with_backup([("A", "one"), ("a", "two")], () => {
-    main_host().edit_disk(disk => { disk.ignores_case = true })
+    ignore_case()
     for _ in 0..2 {
       run = restore_into("out --replace")
       expect run.exit_code == 1 and names_not_restored(run) == ["a"] and is_restored("A")
@@ -915,10 +915,61 @@ test "two restores that keep old files in one folder, with two journals, lose no
 
 test "on a disk that ignores case, a kept file that's in another's place is kept again" {
   with_backup([("a", "one"), ("a.OLD", "two")], () => {
-    main_host().edit_disk(disk => { disk.ignores_case = true })
+    ignore_case()
     write_file("out/a", "mine")
     run = restore_into(keeping)
     expect run.exit_code == 0 and run.stdout.contains("old file kept as a.OLD.old\n")
     expect ["a", "a.OLD", "a.OLD.old"].map(name => text_of(name)) == ["one", "two", "mine"]
+  })
+}
+
+// ## Several spellings of one name
+
+fn ignore_case() {
+  main_host().edit_disk(disk => { disk.ignores_case = true })
+}
+
+// The user renamed and edited a file, and out has one file for both.
+fn with_two_spellings(name: Str, contents: Str, story: fn()) {
+  is_linked = each(false, true)
+  with_backup([("A", "old"), ("a", "new")], () => {
+    ignore_case()
+    write_file("out/{name}", contents)
+    if is_linked {
+      main_host().run_function(() => file_details.make_hard_link("out/{name}", "linked"))
+    }
+
+    story()
+  })
+}
+
+test "a file that's right for a later spelling isn't replaced for an earlier one" {
+  with_two_spellings("a", "new", () => {
+    run = restore_into(each("out --replace", keeping))
+    expect run.exit_code == 1 and names_not_restored(run) == ["A"]
+    expect run.stdout
+      == "a: 0 bytes fetched, 3 skipped\nRestored 1 file: 0 bytes fetched, 3 skipped\n"
+    expect names_in("out") == ["a"] and text_of("a") == "new"
+  })
+}
+
+test "a file that's right for an earlier spelling stays, unless --only chooses the later one" {
+  with_two_spellings("A", "old", () => {
+    run = restore_into("out --replace")
+    expect run.exit_code == 1 and names_not_restored(run) == ["a"]
+    expect run.stdout
+      == "A: 0 bytes fetched, 3 skipped\nRestored 1 file: 0 bytes fetched, 3 skipped\n"
+    expect text_of("A") == "old"
+
+    expect restore_into("out --replace --only a").exit_code == 0 and text_of("A") == "new"
+  })
+}
+
+test "a file that's right for no spelling is restored for the first" {
+  with_two_spellings("a", "mine", () => {
+    run = restore_into("out --replace")
+    expect run.exit_code == 1 and names_not_restored(run) == ["a"]
+    expect run.stdout.ends_with("Restored 1 file: 3 bytes fetched, 0 skipped\n")
+    expect text_of("a") == "old"
   })
 }
