@@ -817,7 +817,9 @@ test "on a disk with no links, a file is kept if there's room, and costs the oth
 }
 
 // `read_file` finds a file with hard links under only one of its names.
-fn text_of(name: Str) -> Text { main_host().run_function(() => io.read_text("out/{name}")) }
+fn text_of(path: Str) -> Text {
+  main_host().run_function(() => io.Folder.open_to_read("out").read_text(path))
+}
 
 // The contents of each file that was kept for out/a, in order.
 fn kept_for_a() -> List<Text> {
@@ -971,5 +973,82 @@ test "a file that's right for no spelling is restored for the first" {
     expect run.exit_code == 1 and names_not_restored(run) == ["a"]
     expect run.stdout.ends_with("Restored 1 file: 3 bytes fetched, 0 skipped\n")
     expect text_of("a") == "old"
+  })
+}
+
+// Paths in byte order, and the name that each has where case and the encoding of accents are
+// ignored.
+table Alias    | path: Str  | folded: Str {
+  upper_a      | "A"        | "a"
+  upper_b      | "B"        | "b"
+  upper_folder | "D/a"      | "d/a"
+  lower_a      | "a"        | "a"
+  lower_b      | "b"        | "b"
+  upper_file   | "d/A"      | "d/a"
+  lower_both   | "d/a"      | "d/a"
+  split_accent | "e\u{301}" | "é"
+  upper_accent | "É"        | "é"
+}
+
+fn Alias.name_where(self, ignores_case: Bool) -> Text {
+  if ignores_case { @folded } else { @path }
+}
+
+type Version = one | two | three
+
+// What the server has for a path, and what the user wrote to it. Linked files are all one file.
+data Plan { backup: Version?, on_disk: Version?, is_linked: Bool }
+
+// Returns what each name holds.
+fn arrange_aliases(plans: [Plan], ignores_case: Bool) -> Map<Text, Text> {
+  var contents = Map<Text, Text>()
+  write_file("linked", "two")
+  for at, alias in Alias.all {
+    plan = plans[at]
+    if plan.backup is some(version) { plant(alias.path, version.name) }
+    written = plan.on_disk else continue
+    name = alias.name_where(ignores_case)
+    if contents.has(name) { continue }
+
+    contents[name] = if plan.is_linked { "two" } else { written.name }
+    write_file("out/{alias.path}", written.name)
+    if plan.is_linked {
+      main_host().run_function(() => {
+        here = io.Folder.open_to_edit(".")
+        here.remove("out/{alias.path}")
+        file_details.make_hard_link_in(here, "linked", "out/{alias.path}")
+      })
+    }
+  }
+
+  contents
+}
+
+test "each name keeps a backup that it had, or gets its first, and the report is true" (
+  plans: [Plan; 9],
+  ignores_case: Bool,
+  keeps_old: Bool,
+) {
+  with_files([], () => {
+    if ignores_case { ignore_case() }
+    before = arrange_aliases(plans, ignores_case)
+    run = restore_into(if keeps_old { keeping } else { "out --replace" })
+
+    listed = Alias.all.filter(alias => Peers.files.has(alias.path))
+    for alias in listed {
+      name = alias.name_where(ignores_case)
+      backups = listed
+        .filter(other => other.name_where(ignores_case) == name)
+        .map(other => Peers.files[other.path].utf8_lossy())
+      right = if before.get(name) is some(had) and backups.has(had) { had } else { backups[0] }
+      expect text_of(alias.path) == right
+
+      is_right = Peers.files[alias.path] == right.bytes
+      expect run.stdout.lines().any(line => line.starts_with("{alias.path}: ")) == is_right
+      expect names_not_restored(run).has(alias.path) == not is_right
+    }
+
+    is_complete = not listed.is_empty() and names_not_restored(run).is_empty()
+    expect run.exit_code == if is_complete { 0 } else { 1 }
   })
 }
