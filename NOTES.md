@@ -14,11 +14,12 @@
 8. A backup makes no request for a folder other than the one that the journal remembers, unless the user gave `--moved`.
 9. A restored file appears under its name only when it's whole and matches its manifest. Until then, whatever was there stays as it was, even through a kill or a power cut.
 10. Whatever the server says, a restore writes nothing outside its folder and the journals' folder.
-11. A restore never reports success when a file that was asked for wasn't restored.
+11. A restore never reports success when a file that was asked for wasn't restored, or if it undid one that it reported as restored.
 12. A restore replaces nothing but a regular file, and that only with `--replace`.
 13. A restore changes neither the journal's chunks nor its remembered folder.
 14. A restore's unfinished work is never backed up.
 15. With `--keep-old`, a restore loses nothing that was in the folder, and overwrites nothing in order to keep a file.
+16. A restore never replaces a file that's right for a path that was asked for.
 
 ## Other rules
 - Only regular files are backed up, and only their paths and contents. Links, pipes and devices are passed over with a warning that doesn't change the exit code. Empty folders, modes, times and deletions aren't recorded.
@@ -46,7 +47,10 @@
 - "Fetched" counts each chunk that this run downloaded for a file, once, and "skipped" is the rest of its size. A file that isn't restored adds nothing to the totals.
 - After a kill or an outage, the next restore fetches at most one batch again. If the file's backup has changed meanwhile, what was fetched is reused as a replaced file's chunks are.
 - `--replace` keeps a file's read, write and execute bits, its group and its ACL, and its owner if the user may set that. It drops set-user-ID and set-group-ID bits, and other hard links keep the old contents. A file whose group matters and can't be kept isn't restored. Nor is one that can't be read, since it can't be compared.
-- `--replace` doesn't replace the run's own journal, if that's in the folder. Nor does it replace a file that this run has restored under another spelling, as on a disk that ignores case. Both are reported as not restored.
+- `--replace` doesn't replace the run's own journal, if that's in the folder, and reports it as not restored.
+- Before `--replace` replaces a file, it gets the manifest of each other spelling of that name that was asked for. If one fails ten times, the file stays, since it may be right, and counts among the five that use up their tries. One that gets a 404, or whose chunks are flawed, matches no file.
+- Those spellings are looked for among paths that differ only in case, in how an accent is encoded, in dots at the end of a name or in spaces around it. A FAT disk's short name, such as `LONGNA~1`, is only noticed once its file has been restored or found right.
+- A file is judged as it is before its download. So if it becomes right during that, it's still replaced.
 - Unfinished work is kept beside its file, in a folder named `.chunkup-unfinished-` and 64 hex digits. A backup passes over any folder with such a name, with a warning that doesn't change the exit code, and a path that leads through one isn't restored.
 - A file's unfinished work is removed once that file is right, or if it has filled the disk. A restore that gets every file also removes the address's other work in the folder, or under `--only`, which was for files that are no longer listed. It leaves another address's. If work can't be removed, there's a warning that doesn't change the exit code.
 - Folders that were made for a file stay, even if it isn't restored.

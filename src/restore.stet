@@ -9,6 +9,7 @@ import ./downloader { Downloader }
 import ./draft { Draft }
 import ./keeper { Keeper, NotKept }
 import ./manifest { Flaw, Hash, Manifest }
+import ./spellings { Spellings }
 
 // The server is taken for dead once this many files are stuck, with none restored between them.
 const max_stuck_files = 5
@@ -42,7 +43,7 @@ table Obstacle  | message: LogLine {
   not_regular   | "something other than a regular file is there"
   differs       | "a different file is there, and only --replace replaces it"
   own_journal   | "it's this run's journal, so use another --journal"
-  name_clash    | "this disk takes its name for that of a file that was just restored"
+  name_clash    | "this disk takes its name for that of another file, so choose one with --only"
 }
 
 // What a run carries from one file to the next.
@@ -50,7 +51,8 @@ unique type Restorer {
   request: Request,
   client: Downloader,
   keeper: Keeper?,
-  restored: Set<(Int, Int)> = Set(),  // Each file's device and inode.
+  spellings: Spellings,                           // Of the paths that were asked for.
+  restored: Map<(Int, Int), List<Text>> = Map(),  // The paths, by their file's device and inode.
 }
 
 // Goes on past a problem with one file, and stops at one that every file would meet.
@@ -99,7 +101,8 @@ pub fn run(folder: io.Folder, request: Request) -> Report {
   }
 
   keeper = if request.keeps_old { Keeper.new(paths) } else { none }
-  var restorer = Restorer { request, client: Downloader.new(), keeper }
+  asked_for = Spellings.of(paths.filter(path => request.includes(path)))
+  var restorer = Restorer { request, client: Downloader.new(), keeper, spellings: asked_for }
   var report = Report {}, stuck_files = 0
   for at, path in paths {
     invariant identical(restorer.request, request)
@@ -201,7 +204,7 @@ fn Restorer.restore(edit self, folder: io.Folder, path: Str) -> Outcome {
 
   draft.discard(folder, path) catch error { warn_of_leftover(error) }
   stat = folder.stat(path) else fail folder.error(path, :missing)
-  @restored.add((stat.device, stat.inode))
+  @restored.get_or_insert((stat.device, stat.inode), []).push(path)
   outcome
 }
 
@@ -226,13 +229,28 @@ fn open_existing(folder: io.Folder, path: Str) -> io.File? {
 fn Restorer.check_replaceable(self, file: io.File, folder: io.Folder, path: Str) {
   if file.stat().is_same_file(@request.journal) { fail Obstacle.own_journal }
 
-  // Where case is ignored, two paths can be one name. Hard links are two names, and can be parted.
-  found = file_details.metadata_of(file)
-  if found.links == 1 and @restored.has((found.device, found.inode)) { fail Obstacle.name_clash }
+  if @was_restored(file, folder, path) { fail Obstacle.name_clash }
   if not @request.may_replace { fail Obstacle.differs }
+  for other in @spellings.others(folder, path) {
+    if is_right_for(other, file) { fail Obstacle.name_clash }
+  }
 
   // The name is chosen after the download, which would be wasted if there's none to be had.
   if @keeper is some(keeper) { _ = keeper.free_name(folder, path) }
+}
+
+// Where case is ignored, two paths can be one name. Hard links are two names, and can be parted.
+fn Restorer.was_restored(self, file: io.File, folder: io.Folder, path: Str) -> Bool {
+  found = file_details.metadata_of(file)
+  paths = @restored.get((found.device, found.inode)) else return false
+  found.links == 1 or @spellings.others(folder, path).any(other => paths.has(other))
+}
+
+// Fails if the server doesn't say, since the file may be right.
+fn is_right_for(path: Str, file: io.File) -> Bool {
+  sent = downloader.get_manifest(path) catch :refused(:rejected(404)) { return false }
+  listed = sent.check() catch _ { return false }  // No file matches a flawed manifest.
+  listed.matches(file)
 }
 
 fn Restorer.write(

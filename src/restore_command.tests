@@ -976,6 +976,28 @@ test "a file that's right for no spelling is restored for the first" {
   })
 }
 
+test "a file isn't replaced while the server doesn't say whether it's right for another spelling" {
+  (ending, left) = each(
+    (each(Ending.server_error, Ending.other_manifest), "a"),
+    (each(Ending.no_manifest, Ending.flawed_manifest), "A"),
+  )
+
+  with_files([("out/a", "a")], () => {
+    ignore_case()
+    plant("A", "A")
+    ending.arrange("a")
+    expect restore_into("out --replace").exit_code == 1 and text_of("a") == left
+  })
+}
+
+test "whatever fails, a file that's right for one spelling isn't replaced for another" {
+  with_two_spellings("a", "new", () => {
+    main_host().run_function(() => io.sync_tree("."))
+    expect simulate(() => run_command(restore_words("out --replace"))).exit_code != 0
+    expect text_of("a") == "new"
+  })
+}
+
 // Paths in byte order, and the name that each has where case and the encoding of accents are
 // ignored.
 table Alias    | path: Str  | folded: Str {
