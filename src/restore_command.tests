@@ -998,6 +998,17 @@ test "whatever fails, a file that's right for one spelling isn't replaced for an
   })
 }
 
+test "a file isn't restored into another spelling of a work folder, which would then be removed" {
+  work = ".chunkup-unfinished-{hash_of("a")}"
+  path = each(work.upper_ascii(), work.replace(".c", ".C")) + "/b"
+  with_files([], () => {
+    ignore_case()
+    for listed in [path, "a"] { plant(listed, listed) }
+    run = restore_into("out")
+    expect run.exit_code == 1 and names_not_restored(run) == [path] and names_in("out") == ["a"]
+  })
+}
+
 // Paths in byte order, and the name that each has where case and the encoding of accents are
 // ignored.
 table Alias    | path: Str  | folded: Str {
