@@ -216,7 +216,9 @@ fn check_path(path: Str) fails Obstacle {
   parts = path.split('/').list()
   for at, part in parts {
     if part is "" | "." | ".." { fail Obstacle.unsafe_path }
-    if at < parts.size - 1 and draft.is_work_path(part) { fail Obstacle.reserved_path }
+    if at < parts.size - 1 and draft.is_work_path(spellings.key(part)) {
+      fail Obstacle.reserved_path
+    }
   }
 }
 
