@@ -293,6 +293,49 @@ test "a restore's work folder is passed over, and nothing else with a name like 
   })
 }
 
+test "a backup that finds no regular file says so, and fails" {
+  with_files([("elsewhere/a", "1")], () => {
+    main_host().run_function(() => io.make_folders("data/empty"))
+    is_linked = each(false, true)
+    if is_linked { point_link("data/link", "../elsewhere") }
+
+    warning = "chunkup: link: passed over, since it isn't a regular file\n"
+    expect back_up() == CommandResult {
+      exit_code: 1,
+      stdout: "Backed up 0 files: 0 bytes sent, 0 skipped\n",
+      stderr: (if is_linked { warning } else { "" }) + "chunkup: found nothing to back up\n",
+    }
+
+    write_file("data/a", "")
+    expect back_up().exit_code == 0
+  })
+}
+
+test "a file that can't be backed up isn't called nothing" {
+  with_files([("data/b/c", "1")], () => {
+    make_lookup_fail(each("data/b", "data/b/c"))
+    run = back_up()
+    expect run.exit_code == 1 and run.stderr.ends_with("chunkup: the backup is incomplete\n")
+    expect not run.stderr.contains("nothing")
+  })
+}
+
+test "a folder with only unfinished work has nothing to back up, but is remembered or refused" {
+  work = ".chunkup-unfinished-{"0123456789abcdef".repeat(4)}"
+  totals = "Backed up 0 files: 0 bytes sent, 0 skipped\n"
+  with_files([("disk/{work}/part", "one"), ("other/sub/{work}/part", "two")], () => {
+    for (arguments, exit_code, stdout, complaint) in [
+      ("disk", 1, totals, "nothing"),
+      ("other", 2, "", "--moved"),
+      ("other --moved", 1, totals, "nothing"),
+      ("disk", 2, "", "other"),
+    ] {
+      run = run_command("{arguments} --server http://127.0.0.1:1 --journal j")
+      expect run.exit_code == exit_code and run.stdout == stdout and run.stderr.contains(complaint)
+    }
+  })
+}
+
 test "a server that refuses the user stops the run" {
   with_files([("data/a", "1"), ("data/b", "2")], () => {
     set_peer("vault", :status(401))
