@@ -36,7 +36,8 @@ pub fn run(folder: io.Folder, real_path: Str, average: Average, take journal: Jo
     }
   }
 
-  // That would also be true of a run that never looked.
+  // That would also be true of a run that found nothing, or never looked.
+  claim if succeeds and result.is_complete() { Server.post_manifest returned :saved }
   claim if succeeds {
     (list_all returned _) and any io.Folder.list_names(_, path) returned _ { path == "" }
   }
