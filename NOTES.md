@@ -10,7 +10,7 @@
 4. A chunk that the journal records as confirmed is never sent again, also after `--moved`.
 5. A file's manifest is posted only after the server has confirmed every chunk in it.
 6. The server never gets requests faster than its rate.
-7. A run never reports success when a file wasn't backed up.
+7. A run never reports success when a file wasn't backed up, or if it backed up nothing.
 8. A backup makes no request for a folder other than the one that the journal remembers, unless the user gave `--moved`.
 9. A restored file appears under its name only when it's whole and matches its manifest. Until then, whatever was there stays as it was, even through a kill or a power cut.
 10. Whatever the server says, a restore writes nothing outside its folder and the journals' folder.

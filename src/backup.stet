@@ -53,7 +53,8 @@ pub fn run(folder: io.Folder, real_path: Str, average: Average, take journal: Jo
   journal.remember(real_path)
   var uploader = Uploader.new(journal), stuck_manifests = 0
   for at, entry in entries {
-    invariant if report.is_complete() {
+    invariant if report.files_saved > 0 { Server.post_manifest returned :saved }
+    invariant if not report.has_left_out {
       every earlier in entries[..at] { is_dealt_with(earlier) }
     }
 
@@ -191,7 +192,9 @@ fn explain(problem: Problem) -> LogLine {
   }
 }
 
-pub fn Report.is_complete(self) -> Bool { @stopped_by is none and not @has_left_out }
+pub fn Report.is_complete(self) -> Bool {
+  @stopped_by is none and not @has_left_out and @files_saved > 0
+}
 
 fn Report.add(edit self, totals: Totals) {
   @totals.sent += totals.sent

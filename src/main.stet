@@ -160,5 +160,6 @@ fn main() -> u8 {
   Console.print(report.summary())
   if report.is_complete() { return 0 }
   if report.stopped_by is some(reason) { return io.report(3, "chunkup: stopped early: {reason}") }
+  if not report.has_left_out { return io.report(1, "chunkup: found nothing to back up") }
   io.report(1, "chunkup: the backup is incomplete")
 }

@@ -722,7 +722,7 @@ test "a journal from before folders were remembered takes the next one, and keep
 test "an empty folder is remembered too, and deleting the journal forgets it" {
   with_two_folders(() => {
     remove_file("photos/index.db")
-    expect back_up_folder("photos").exit_code == 0 and back_up_folder("videos").exit_code == 2
+    expect back_up_folder("photos").exit_code == 1 and back_up_folder("videos").exit_code == 2
 
     remove_file(journal_file())
     expect back_up_folder("videos").exit_code == 0

@@ -490,7 +490,8 @@ test "a restore that's cut short leaves nothing to back up, and the next one car
     expect read_file_bytes("out/big") is none
 
     since = checkpoint()
-    expect run_command("out --server {other}").exit_code == 0
+    backing_up = run_command("out --server {other}")
+    expect backing_up.exit_code == 1 and backing_up.stderr.ends_with("found nothing to back up\n")
     expect since.outgoing_calls("POST").is_empty()
 
     skipped = fetched.sum(hash => Peers.chunks[hash].size)

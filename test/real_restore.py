@@ -167,7 +167,7 @@ with fresh_server("a kill") as vault:
 
     other_port = int(os.environ["PORT"]) + 1
     with fresh_server("other", other_port) as other:
-        run(0, "../out", url=f"http://127.0.0.1:{other_port}")
+        assert "found nothing to back up" in run(1, "../out", url=f"http://127.0.0.1:{other_port}").stderr
         assert not other.paths
 
     run(0, "--restore", "out")
