@@ -1086,3 +1086,138 @@ test "each name keeps a backup that it had, or gets its first, and the report is
     expect run.exit_code == if is_complete { 0 } else { 1 }
   })
 }
+
+// ## Bad sectors
+
+// These bytes in a file stand for a bad sector, which stays with the file until it's overwritten.
+const bad_sector = "EIO"
+
+data FailingDisk {}
+
+FailingDisk is Disk {
+  fn read_at(self, file: system.OpenFile, at: Int, edit into: [u8]) -> Disk.read_at {
+    if has_bad_sector(file, at, into.size) { return :failed(:other) }
+    Disk.read_at(file, at, edit into)
+  }
+
+  fn read_at_yielding(
+    self,
+    file: system.OpenFile,
+    at: Int,
+    edit into: [u8],
+  ) -> Disk.read_at_yielding {
+    if has_bad_sector(file, at, into.size) { return :failed(:other) }
+    Disk.read_at_yielding(file, at, edit into)
+  }
+
+  forward open,
+    open_like,
+    open_to_change,
+    open_above,
+    save_target,
+    draft,
+    draft_in_turn,
+    draft_like,
+    create_to_replace,
+    publish,
+    copy_range,
+    write_at,
+    sync,
+    sync_yielding,
+    resize,
+    reserve,
+    truncate_and_reopen,
+    size,
+    stat_file,
+    lock,
+    is_locked,
+    sync_parent,
+    unlink,
+    keep_open,
+    free_space,
+    close,
+    real_path
+}
+
+fn has_bad_sector(file: system.OpenFile, at: Int, size: Int) -> Bool {
+  start = max(at - (bad_sector.size - 1), 0)
+  var bytes = List.filled(at + size + (bad_sector.size - 1) - start, u8(0))
+  Disk.read_at(file, start, edit bytes) is :ok(count) and bytes[..count].contains(bad_sector)
+}
+
+fn main_on_failing_disk() -> u8 {
+  with Disk = FailingDisk {} { main() }
+}
+
+fn with_backup_on_failing_disk(name: Str, contents: [u8], story: fn()) {
+  _ = peer_address("vault")
+  files: [(Str, [u8])] = [("data/{name}", contents)]
+  scenarios.run(
+    main_on_failing_disk,
+    autostart: false,
+    settings: ["HOME=home"],
+    files: files,
+    () => {
+      expect back_up().exit_code == 0
+      story()
+    },
+  )
+}
+
+fn damage(path: Str, at: Size) {
+  main_host().run_function(() => {
+    io.Folder.open_to_edit("out").open_to_write(path).write_at(at, bad_sector)
+  })
+}
+
+test "a file that can't be read is left out, until --replace keeps and replaces it" {
+  with_backup_on_failing_disk("a", "one", () => {
+    write_file("out/a", bad_sector)
+    main_host().run_function(() => file_details.chmod("out/a", 0o640))
+
+    refused = restore_into("out")
+    expect refused.exit_code == 1 and names_not_restored(refused) == ["a"]
+    expect refused.stderr.contains("can't be read") and refused.stderr.contains("--replace")
+    expect names_in("out") == ["a"] and text_of("a") == bad_sector
+
+    run = restore_into(keeping)
+    expect run.exit_code == 0
+    expect run.stdout.starts_with("a: 3 bytes fetched, 0 skipped, old file kept as a.old\n")
+    expect is_restored("a") and mode_of("out/a") == 0o640 and text_of("a.old") == bad_sector
+  })
+}
+
+test "a file that can't be read or linked can't be kept, so --keep-old doesn't replace it" {
+  with_backup_on_failing_disk("a", "one", () => {
+    use_fat_disk()
+    write_file("out/a", bad_sector)
+
+    run = restore_into(keeping)
+    expect run.exit_code == 1 and run.stderr.contains("a: not restored: the old file can't be kept")
+    expect text_of("a") == bad_sector and kept_for_a().is_empty()
+    expect restore_into("out --replace").exit_code == 0 and names_in("out") == ["a"]
+  })
+}
+
+test "a file that the user may not read isn't replaced" {
+  with_backup([("a", "one")], () => {
+    write_file("out/a", "two")
+    main_host().run_function(() => file_details.chmod("out/a", 0o200))
+    run = restore_into(each("out", "out --replace", keeping))
+    expect run.exit_code == 1 and run.stderr.contains("a: not restored: access is denied\n")
+    expect names_in("out") == ["a"] and read_file("out/a") == "two"
+  })
+}
+
+test "of unfinished work with a bad sector, just that chunk is fetched again" {
+  with_backup_on_failing_disk("big", noise(1, 20_000), () => {
+    fetched = Interruption.kill.cut_short("out")
+    [_, draft] = names_in("out") else panic("there's a folder with one draft")
+    size = fetched.sum(hash => Peers.chunks[hash].size)
+    (at, damaged) = each((0, fetched[0]), (size - bad_sector.size, fetched[31]))
+    damage(draft, at)
+
+    expect restore_into("out").exit_code == 0 and is_restored("big") and names_in("out") == ["big"]
+    expect fetched.filter(earlier => was_any_asked_for([earlier])) == [damaged]
+  })
+}
