@@ -1221,3 +1221,39 @@ test "of unfinished work with a bad sector, just that chunk is fetched again" {
     expect fetched.filter(earlier => was_any_asked_for([earlier])) == [damaged]
   })
 }
+
+type Sector = Int where 0 <= it < 200  // In hundreds of bytes.
+type Sectors = List<Sector> where it.size <= 4
+
+test "wherever the bad sectors are, --replace fetches just the chunks that can't be read" (
+  in_work: Sectors,
+  in_file: Sectors,
+  has_grown: Bool,
+) {
+  original = noise(1, 20_000)
+  with_backup_on_failing_disk("big", original, () => {
+    _ = Interruption.kill.cut_short("out")
+    [_, draft] = names_in("out") else panic("there's a folder with one draft")
+    for sector in in_work { damage(draft, sector * 100) }
+    if not in_file.is_empty() { write_file("out/big", original) }
+    for sector in in_file { damage("big", sector * 100) }
+
+    // The work is then that of another version.
+    if has_grown {
+      write_file("data/big", original + noise(2, 1000))
+      expect back_up().exit_code == 0
+    }
+
+    at_hand = [draft, "big"].filter_map(name => read_file_bytes("out/{name}"))
+    chunks = json.parse(Peers.manifests["big"]).at("chunks").items()
+    lacking = chunks
+      .map(chunk => chunk.at("hash").text())
+      .filter(hash => not at_hand.any(bytes => bytes.contains(Peers.chunks[hash])))
+
+    run = restore_into("out --replace")
+    expect run.exit_code == 0 and is_restored("big") and names_in("out") == ["big"]
+    expect Peers.downloads.flat_map(hashes => hashes) == lacking
+    fetched = lacking.sum(hash => Peers.chunks[hash].size)
+    expect run.stdout.starts_with("big: {fetched.with_commas()} bytes fetched")
+  })
+}
