@@ -46,7 +46,8 @@
 - A file that's left out for another reason neither counts among the five that use up their tries nor starts the count again.
 - "Fetched" counts each chunk that this run downloaded for a file, once, and "skipped" is the rest of its size. A file that isn't restored adds nothing to the totals.
 - After a kill or an outage, the next restore fetches at most one batch again. If the file's backup has changed meanwhile, what was fetched is reused as a replaced file's chunks are.
-- `--replace` keeps a file's read, write and execute bits, its group and its ACL, and its owner if the user may set that. It drops set-user-ID and set-group-ID bits, and other hard links keep the old contents. A file whose group matters and can't be kept isn't restored. Nor is one that can't be read, since it can't be compared.
+- `--replace` keeps a file's read, write and execute bits, its group and its ACL, and its owner if the user may set that. It drops set-user-ID and set-group-ID bits, and other hard links keep the old contents. A file whose group matters and can't be kept isn't restored. Nor is one that can't be opened, or that the user may not read, since it can't be compared.
+- A read error is any failure of a read that has no more exact reason, such as an input/output error. A file that gives one matches no backup, but it's read once more before it's taken not to match another spelling's. Its readable chunks are reused, apart from shifted ones near the error.
 - `--replace` doesn't replace the run's own journal, if that's in the folder, and reports it as not restored.
 - Before `--replace` replaces a file, it gets the manifest of each other spelling of that name that was asked for. If one fails ten times, the file stays, since it may be right, and counts among the five that use up their tries. One that gets a 404, or whose chunks are flawed, matches no file.
 - Those spellings are looked for among paths that differ only in case, in how an accent is encoded, in dots at the end of a name or in spaces around it. A FAT disk's short name, such as `LONGNA~1`, is only noticed once its file has been restored or found right.

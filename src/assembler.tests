@@ -65,6 +65,20 @@ test "what a source has isn't fetched, whether it has shifted or is cut another 
   expect asked_for().sum(hash => Archive.chunks[hash].size) == fetched
 }
 
+test "a read error in a source, at any time, costs only the chunks near it" {
+  contents = noise(1, 9000)
+  listed = backed_up(contents)
+  sources = [file_with(concat(["new", contents]))]
+  var unfinished = draft.open(io.Folder.open_or_create("out"), listed, Hash.of("vault"))
+  var client = Downloader.new()
+
+  call = each("read_at_yielding, {each(1, 2)}", "read_at, {each(1..=30)}")
+  faults = "error(Disk.{call}, failed(other))"
+  fetched = simulate(replay: faults, () => fill(edit unfinished, listed, sources, 256, edit client))
+  expect listed.matches(unfinished.file())
+  expect fetched == asked_for().sum(hash => Archive.chunks[hash].size) < 5000
+}
+
 // Replaces `size` bytes with `added` others.
 data Edit { at: u16, size: u8, added: u8 }
 

@@ -44,7 +44,25 @@ pub fn open(folder: io.Folder, listed: Manifest, address: Hash) -> Draft fails i
   work = folder.subfolder(work_path(listed.path))
   lock = work.lock(wait: 0s)
 
-  name = "{address}-{Hash.of(json.encode(listed))}"
+  first_name = "{address}-{Hash.of(json.encode(listed))}"
+  earlier = work.list_names()
+  var number = 1
+  loop {
+    name = if number == 1 { first_name } else { "{first_name}.{number}" }
+
+    // A draft with a read error is left as it is, so that the next one can have the rest of it.
+    (log, chunks_kept) = carry_on(work, name, listed) catch error {
+      if error.reason is not :other or not earlier.has(name) { fail error }
+      number += 1
+      continue
+    }
+
+    return Draft { work, lock, name, log, chunks_kept }
+  }
+}
+
+// Opens a draft, cuts it after the chunks that are right, and returns how many those are.
+fn carry_on(work: io.Folder, name: Str, listed: Manifest) -> (io.Appender, Size) fails io.Error {
   var log = work.open_appender(name, wait: 0s, mode: private_file)
   var chunks_kept: Size = 0, end: Size = 0
   for chunk in listed.chunks {
@@ -54,14 +72,15 @@ pub fn open(folder: io.Folder, listed: Manifest, address: Hash) -> Draft fails i
   }
 
   log.cut_to(end)
-  Draft { work, lock, name, log, chunks_kept }
+  (log, chunks_kept)
 }
 
-// Opens what earlier runs left of the file's other versions.
+// Opens what else earlier runs left of the file, such as its other versions.
 pub fn Draft.open_others(self) -> List<io.File> fails io.Error {
   var files = List<io.File>()
   for name in @work.list_names() {
-    if name != @name { files.push(@work.open(name)) }
+    if name == @name { continue }
+    files.push(@work.open(name) catch io.Error { reason: :other, .. } { continue })
   }
 
   files

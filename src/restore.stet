@@ -42,6 +42,7 @@ table Obstacle  | message: LogLine {
   reserved_path | "its path has a name that's kept for unfinished work"
   not_regular   | "something other than a regular file is there"
   differs       | "a different file is there, and only --replace replaces it"
+  unreadable    | "the file that's there can't be read, and only --replace replaces it"
   own_journal   | "it's this run's journal, so use another --journal"
   name_clash    | "this disk takes its name for that of another file, so choose one with --only"
 }
@@ -192,8 +193,7 @@ fn Restorer.restore(edit self, folder: io.Folder, path: Str) -> Outcome {
 
   var outcome = Outcome { totals: Totals { skipped: listed.size }, kept_as: none }
   existing = open_existing(folder, path)
-  if existing is not some(file) or not listed.matches(file) {
-    if existing is some(different) { @check_replaceable(different, folder, path) }
+  if existing is not some(file) or @must_replace(file, folder, listed) {
     outcome = @write(folder, listed, existing) catch e {
       is_disk_full =
         e is io.Error(io.Error { reason: :full, .. }) | NotKept(NotKept { reason: :full })
@@ -228,17 +228,26 @@ fn open_existing(folder: io.Folder, path: Str) -> io.File? {
   folder.open(path)
 }
 
-fn Restorer.check_replaceable(self, file: io.File, folder: io.Folder, path: Str) {
+// Returns none if the file is right.
+fn find_fault(file: io.File, listed: Manifest) -> Obstacle? {
+  is_right = listed.matches(file) catch io.Error { reason: :other, .. } { return :unreadable }
+  if is_right { none } else { :differs }
+}
+
+// Returns false if the file is right. Fails if it isn't, but has to stay.
+fn Restorer.must_replace(self, file: io.File, folder: io.Folder, listed: Manifest) -> Bool {
+  fault = find_fault(file, listed) else return false
   if file.stat().is_same_file(@request.journal) { fail Obstacle.own_journal }
 
-  if @was_restored(file, folder, path) { fail Obstacle.name_clash }
-  if not @request.may_replace { fail Obstacle.differs }
-  for other in @spellings.others(folder, path) {
+  if @was_restored(file, folder, listed.path) { fail Obstacle.name_clash }
+  if not @request.may_replace { fail fault }
+  for other in @spellings.others(folder, listed.path) {
     if is_right_for(other, file) { fail Obstacle.name_clash }
   }
 
   // The name is chosen after the download, which would be wasted if there's none to be had.
-  if @keeper is some(keeper) { _ = keeper.free_name(folder, path) }
+  if @keeper is some(keeper) { _ = keeper.free_name(folder, listed.path) }
+  true
 }
 
 // Where case is ignored, two paths can be one name. Hard links are two names, and can be parted.
@@ -252,7 +261,10 @@ fn Restorer.was_restored(self, file: io.File, folder: io.Folder, path: Str) -> B
 fn is_right_for(path: Str, file: io.File) -> Bool {
   sent = downloader.get_manifest(path) catch :refused(:rejected(404)) { return false }
   listed = sent.check() catch _ { return false }  // No file matches a flawed manifest.
-  listed.matches(file)
+
+  // A read error may pass, so the file gets a second reading before another backup takes its place.
+  fault = find_fault(file, listed)
+  fault is none or (fault is some(:unreadable) and find_fault(file, listed) is none)
 }
 
 fn Restorer.write(

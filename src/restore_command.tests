@@ -569,7 +569,7 @@ test "whatever fails, a file is as it was or whole, and the next restore finishe
 test "what a failed sync lost isn't carried on from, though cutting it off failed at first" {
   with_backup([("a", "one")], () => {
     write_file("out/a", "mine")
-    faults = "error(Disk.sync_yielding, 7, failed(other)), error(Disk.size, 2, failed(other)), "
+    faults = "error(Disk.sync_yielding, 7, failed(other)), error(Disk.size, 3, failed(other)), "
       + "late_power_loss(after_failed_sync, 1)"
     first = simulate(replay: faults, () => run_command(restore_words("out --replace")))
     expect first.exit_code == 1
