@@ -7,6 +7,8 @@ import http.server
 import json
 import pathlib
 import re
+import ssl
+import subprocess
 import sys
 
 
@@ -20,6 +22,20 @@ class Server(http.server.ThreadingHTTPServer):
         self.chunks.mkdir(parents=True, exist_ok=True)
         self.manifests.mkdir(exist_ok=True)
         self.paths = {json.loads(file.read_bytes())["path"] for file in self.manifests.glob("*.json")}
+
+    def use_https(self):
+        """Returns the file of its new certificate. A connection's thread does its handshake."""
+        certificate, key = (self.chunks.parent / name for name in ("certificate.pem", "key.pem"))
+        subprocess.run(
+            ["openssl", "req", "-x509", "-newkey", "ec", "-pkeyopt", "ec_paramgen_curve:P-256", "-nodes",
+             "-subj", "/CN=vault", "-addext", "subjectAltName=IP:127.0.0.1",
+             "-addext", "basicConstraints=critical,CA:FALSE", "-out", certificate, "-keyout", key],
+            check=True, capture_output=True,
+        )
+        context = ssl.SSLContext(ssl.PROTOCOL_TLS_SERVER)
+        context.load_cert_chain(certificate, key)
+        self.socket = context.wrap_socket(self.socket, server_side=True, do_handshake_on_connect=False)
+        return certificate.resolve()
 
     def has(self, name):
         return re.fullmatch("[0-9a-f]{64}", name) and (self.chunks / name).exists()
