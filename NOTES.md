@@ -29,7 +29,6 @@
 - A name that can't be looked up, or that's moved or deleted after it was listed, is reported and left out in the same way, with all that's under it. A run isn't a snapshot: it lists the folder twice before it reads any file, and what appears after that waits for the next run.
 - A timeout, a broken connection, an unreadable reply, a 408, a 429, a 5xx, or a 413 for a batch of several chunks is tried again, after waits that double from 1 s to 1 min, less a random part of up to half. After ten such failures with no progress, a query or an upload stops the run, and a manifest leaves out just its file, up to README.md's limit. Each manifest has ten tries of its own, with waits that start again from the shortest. Any other refusal stops the run at once. That includes a 413 for a query, or for a single chunk, where the user is told to lower `--chunk-size`.
 - A chunk that the server has lost isn't sent again until the journal is deleted. The server is expected to refuse the manifest, and the user is then told which journal to delete.
-- A call times out only if it makes no progress for 2 minutes.
 - After a broken upload, the server is asked again before anything is resent. That, or a 413, halves the batch, and each good upload adds one chunk back.
 - "Sent" counts each chunk that this run uploaded and had confirmed, once, without retries or headers. "Skipped" counts the files' other confirmed bytes, including repeated chunks.
 - A journal belongs to a server's address as it's written, apart from a closing slash, and not to a token. A second run with the same journal exits with 2, and doesn't wait.

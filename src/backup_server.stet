@@ -78,7 +78,10 @@ pub fn HttpServer.new(url: Url, auth: web.Auth?, rate: Rate) -> HttpServer {
   // Requests are spaced evenly, so that they also fit a server that counts them by the second.
   interval = request_interval(rate)
   max_rate = rate_limit.WindowLimit { n: 1, per: interval }  // This also obeys Retry-After.
-  api = web.Client { site: web.site(url), auth, timeout: stall_limit, max_rate }
+
+  // This raises a TLS handshake's limit from 10 s to 25 s, which is the most that it can be given.
+  network = web.Network { connect_timeout: stall_limit }
+  api = web.Client { site: web.site(url), auth, timeout: stall_limit, max_rate, network }
   HttpServer { api, interval }
 }
 
