@@ -539,6 +539,54 @@ test "unfinished work outlasts a restore of other files, but not the file's plac
   })
 }
 
+test "a finished restore leaves the work of a restore into a subfolder or a parent" {
+  (cut_short, finished) = each(("data/recovered", "data"), ("e", "e/sub"))
+  with_backup([("sub/big", noise(1, 20_000))], () => {
+    fetched = Interruption.kill.cut_short(cut_short)
+    expect restore_into(finished).exit_code == 0
+
+    Peers.downloads.clear()
+    expect restore_into(cut_short).exit_code == 0 and not was_any_asked_for(fetched)
+  })
+}
+
+test "an earlier release's work doesn't name its folder, so it stays, and is carried on in place" {
+  contents = noise(1, 20_000)
+  with_backup([("big", contents)], () => {
+    draft = "{hash_of(peer_address("vault"))}-{hash_of(Peers.manifests["big"])}"
+    write_file("data/recovered/.chunkup-unfinished-{hash_of("big")}/{draft}", contents)
+    expect restore_into("data").exit_code == 0
+
+    main_host().edit_disk(disk => { disk.free_bytes = 10_000 })
+    expect restore_into("data/recovered").exit_code == 0 and Peers.downloads.is_empty()
+    expect names_in("data/recovered") == ["big"]
+  })
+}
+
+test "a file that fills the disk costs another folder's restore none of its work" {
+  with_backup([("big", noise(1, 20_000)), ("sub/big", noise(2, 20_000))], () => {
+    _ = Interruption.kill.cut_short("out --only sub")
+    unfinished = names_in("out")
+
+    main_host().edit_disk(disk => { disk.free_bytes = 10_000 })
+    expect names_not_restored(restore_into("out/sub --only big")) == ["big"]
+    expect names_in("out") == unfinished
+  })
+}
+
+test "--only with one spelling of a folder leaves the work on the files that another one lists" {
+  with_files([], () => {
+    ignore_case()
+    write_file("data/d/big", noise(1, 20_000))
+    expect back_up().exit_code == 0
+    fetched = Interruption.kill.cut_short("out")
+
+    plant("D/a", "one")
+    expect restore_into("out --only D").exit_code == 0
+    expect restore_into("out").exit_code == 0 and not was_any_asked_for(fetched)
+  })
+}
+
 fn chunks_fetched_again() -> Int {
   asked = Peers.downloads.flat_map(hashes => hashes)
   asked.size - Set.of(asked).size

@@ -174,6 +174,25 @@ with fresh_server("a kill") as vault:
     assert [name for hashes in vault.downloads[3:] for name in hashes] == chunks_of(vault, "big")[32:]
     assert os.listdir("out") == ["big"] and files_in("out") == files
 
+with fresh_server("nested folders") as vault:
+    files = {"sub/big": noise(20_000_000)}
+    back_up(files)
+    fetched = chunks_of(vault, "sub/big")[:32]
+    for folder in "data/recovered", "e":
+        vault.downloads.clear()
+        with subprocess.Popen(command("--restore", folder)) as process:
+            vault.on_download = lambda count: count == 4 and (process.kill() or True)
+            assert process.wait(120) == -9
+    vault.on_download = lambda count: False
+
+    for folder in "data", "e/sub":
+        run(0, "--restore", folder)
+    for folder in "data/recovered", "e":
+        vault.downloads.clear()
+        run(0, "--restore", folder)
+        assert not set(asked_for(vault)) & set(fetched)
+        assert files_in(folder)["sub/big"] == files["sub/big"]
+
 # Names come back byte for byte, and a link or a path can't lead out of the folder.
 with fresh_server("odd names") as vault:
     names = [os.fsdecode(b"bad\xff/\xfe"), "bad\U0010feff", "日" * 85, "new\nline", "-x", "a/" * 100 + "deep"]
