@@ -587,6 +587,52 @@ test "--only with one spelling of a folder leaves the work on the files that ano
   })
 }
 
+// Restores go into out, out/sub and out/sub/sub, and the server has big, sub/big and sub/sub/big.
+type Depth = Int where 0 <= it <= 2
+data Download { folder: Depth, file: Depth }
+type Downloads = List<Download> where it.size <= 4
+
+fn folder_at(depth: Depth) -> Text { "out" + "/sub".repeat(depth) }
+fn file_at(depth: Depth) -> Text { "sub/".repeat(depth) + "big" }
+
+test "a finished restore removes just its own folder's work, and that on the files it restored" (
+  killed: Downloads,
+  folder: Depth,
+  is_still_listed: [Bool; 3],
+  is_only_sub: Bool,
+) {
+  with_files([("out/mine", "mine"), ("data/sub/small", "1")], () => {
+    for depth in 0..3 { write_file("data/{file_at(depth)}", noise(depth, 20_000)) }
+    expect back_up().exit_code == 0
+
+    var drafts = Map<Download, Text>()
+    for download in killed {
+      if drafts.has(download) { continue }
+      before = names_in("out")
+      _ = Interruption.kill.cut_short(
+        "{folder_at(download.folder)} --only {file_at(download.file)}"
+      )
+      drafts[download] =
+        names_in("out").last_where(name => not before.has(name)) else panic("it left no draft")
+    }
+
+    for depth, is_listed in is_still_listed {
+      if not is_listed { _ = Peers.manifests.swap_remove(file_at(depth)) }
+    }
+
+    only = if is_only_sub { " --only sub" } else { "" }
+    expect restore_into(folder_at(folder) + only).exit_code == 0
+
+    for download, draft in drafts {
+      depth = download.folder + download.file - folder  // Of its file, below the finished folder.
+      is_covered = depth >= if is_only_sub { 1 } else { 0 }
+      was_restored = is_still_listed.get(depth) == true
+      is_gone = is_covered and (was_restored or download.folder == folder)
+      expect names_in("out").has(draft) == not is_gone
+    }
+  })
+}
+
 fn chunks_fetched_again() -> Int {
   asked = Peers.downloads.flat_map(hashes => hashes)
   asked.size - Set.of(asked).size
