@@ -20,6 +20,7 @@
 14. A restore's unfinished work is never backed up.
 15. With `--keep-old`, a restore loses nothing that was in the folder, and overwrites nothing in order to keep a file.
 16. A restore never replaces a file that's right for a path that was asked for.
+17. A finished restore leaves other folders' restores their work, except on a file that it has itself restored.
 
 ## Other rules
 - Only regular files are backed up, and only their paths and contents. Links, pipes and devices are passed over with a warning that doesn't change the exit code. Empty folders, modes, times and deletions aren't recorded.
@@ -52,7 +53,8 @@
 - Those spellings are looked for among paths that differ only in case, in how an accent is encoded, in dots at the end of a name or in spaces around it. A FAT disk's short name, such as `LONGNA~1`, is only noticed once its file has been restored or found right.
 - A file is judged as it is before its download. So if it becomes right during that, it's still replaced.
 - Unfinished work is kept beside its file, in a folder named `.chunkup-unfinished-` and 64 hex digits. A backup passes over any folder with such a name, with a warning that doesn't change the exit code, and a path that leads through one, even in capitals, isn't restored.
-- A file's unfinished work is removed once that file is right, or if it has filled the disk. A restore that gets every file also removes the address's other work in the folder, or under `--only`, which was for files that are no longer listed. It leaves another address's. If work can't be removed, there's a warning that doesn't change the exit code.
+- All unfinished work on a file is removed once a restore has that file right. If the file fills the disk, only the work of restores from this address into this folder is removed. A restore that gets every file also removes the rest of their work, in the folder or under `--only`, which was for files that are no longer listed. If work can't be removed, there's a warning that doesn't change the exit code.
+- Work is known to be a folder's by how far below it it is, so the folder may be moved. An earlier release's work doesn't say. It's carried on from, but stays if its file is no longer listed.
 - Folders that were made for a file stay, even if it isn't restored.
 
 ### Keeping old files

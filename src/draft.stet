@@ -10,6 +10,7 @@ import io
 import json
 import ./keeper { Keeper, NotKept }
 import ./manifest { Hash, Manifest }
+import ./spellings
 
 const private_file = 0o600
 const private_folder = 0o700
@@ -28,6 +29,15 @@ pub fn is_work_path(path: Str) -> Bool {
   (last else first).strip_prefix(work_prefix) is some(rest) and Hash.read(rest) is not none
 }
 
+// Begins the name of a draft for the file at `path`, or in the work folder at `path`. Restores into
+// a folder and its parent can share a work folder, and its depth below each tells them apart.
+fn owner_prefix(address: Hash, path: Str) -> Text { "{address}-{path.count("/")}-" }
+
+fn version_of(listed: Manifest) -> Hash { Hash.of(json.encode(listed)) }
+
+// Earlier releases left out the depth.
+fn legacy_name(address: Hash, listed: Manifest) -> Text { "{address}-{version_of(listed)}" }
+
 pub unique type Draft {
   work: io.Folder,
   lock: io.Lock,
@@ -44,11 +54,12 @@ pub fn open(folder: io.Folder, listed: Manifest, address: Hash) -> Draft fails i
   work = folder.subfolder(work_path(listed.path))
   lock = work.lock(wait: 0s)
 
-  first_name = "{address}-{Hash.of(json.encode(listed))}"
+  legacy = legacy_name(address, listed)
+  stem = "{owner_prefix(address, listed.path)}{version_of(listed)}"
   earlier = work.list_names()
-  var number = 1
+  var number = if earlier.has(legacy) { 0 } else { 1 }
   loop {
-    name = if number == 1 { first_name } else { "{first_name}.{number}" }
+    name = if number == 0 { legacy } else { "{stem}.{number}" }
 
     // A draft with a read error is left as it is, so that the next one can have the rest of it.
     (log, chunks_kept) = carry_on(work, name, listed) catch error {
@@ -184,7 +195,7 @@ fn Draft.finish(edit self, listed: Manifest) fails io.Error {
   if not listed.matches(@log.file) { fail @log.file.error(:changed) }
 }
 
-// Removes the work on the file at this path.
+// Removes all work on the file at this path.
 pub fn discard(folder: io.Folder, path: Str) fails io.Error {
   remove_if(folder, work_path(path), _ => true)
 
@@ -192,14 +203,24 @@ pub fn discard(folder: io.Folder, path: Str) fails io.Error {
   folder.sync(path[..path.find_last('/') else 0])
 }
 
-// The same, unless a later run could carry on from it.
+// Removes the work on this file that restores from this address into this folder did.
+pub fn discard_own(folder: io.Folder, listed: Manifest, address: Hash) fails io.Error {
+  prefixes = [owner_prefix(address, listed.path), legacy_name(address, listed)]
+  remove_if(
+    folder,
+    work_path(listed.path),
+    draft => prefixes.any(own => draft.name.starts_with(own)),
+  )
+}
+
+// Removes the work on a file that no later run could carry on from.
 pub fn discard_if_empty(folder: io.Folder, path: Str) fails io.Error {
   remove_if(folder, work_path(path), entry => entry.stat.size == 0)
 }
 
-// Removes this address's work in and below the folder at `path`. Another address's restore may be
-// sharing the folder, and its work stays.
-pub fn discard_below(folder: io.Folder, path: Str, address: Hash) fails io.Error {
+// Removes the work in and below `path` that restores from this address into this folder did. That
+// on the `spared` files stays, since their paths may be other spellings of ones below `path`.
+pub fn discard_below(folder: io.Folder, path: Str, address: Hash, spared: [Text]) fails io.Error {
   if folder.stat(path)?.kind is not some(:folder) { return }
 
   // No restore could have worked in a folder that's closed to the user, such as lost+found.
@@ -211,18 +232,25 @@ pub fn discard_below(folder: io.Folder, path: Str, address: Hash) fails io.Error
     },
   )
 
+  spared_work = Set.of(spared.map(file => spellings.key(work_path(file))))
   for entry in entries {
     if not is_work_path(entry.name) { continue }
     work = if path.is_empty() { entry.name } else { "{path}/{entry.name}" }
-    remove_if(folder, work, draft => draft.name.starts_with("{address}-"))
+    if spared_work.has(spellings.key(work)) { continue }
+    remove_if(folder, work, draft => draft.name.starts_with(owner_prefix(address, work)))
   }
 }
 
-// Removes a work folder, unless another run is using it or it has a draft that isn't useless.
+// Removes a work folder's useless drafts, unless another run is using it. The folder goes with the
+// last draft.
 fn remove_if(folder: io.Folder, path: Str, is_useless: fn(io.Entry) -> Bool) fails io.Error {
   if folder.stat(path)?.kind is not some(:folder) { return }
 
   work = folder.subfolder(path)
   _lock = work.lock(wait: 0s) catch io.Error { reason: :busy, .. } { return }
-  if work.list().all(entry => is_useless(entry)) { folder.remove_tree(path) }
+  drafts = work.list()
+  if drafts.all(draft => is_useless(draft)) { return folder.remove_tree(path) }
+  for draft in drafts {
+    if is_useless(draft) { work.remove_tree(draft.name) }
+  }
 }

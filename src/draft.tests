@@ -132,7 +132,7 @@ test "a sweep takes only this address's work, below its folder, that no run is u
   }
 
   out().make_folders("b/closed", mode: 0)
-  discard_below(out(), "b", vault())
+  discard_below(out(), "b", vault(), spared: [])
   kept = ["a", "b/c", "b/d/e", "bb/f", "b/g", "b/h"].filter(path => out().exists(work_path(path)))
   expect kept == ["a", "bb/f", "b/g", "b/h"]
 }

@@ -141,9 +141,10 @@ pub fn run(folder: io.Folder, request: Request) -> Report {
     stuck_files = 0
   }
 
-  // Any work that's still there was for a file that the server no longer lists.
+  // Any other work of this folder's was for a file that the server no longer lists.
   if report.is_complete() {
-    draft.discard_below(folder, request.only else "", request.address) catch error {
+    not_asked_for = paths.filter(path => not request.includes(path))
+    draft.discard_below(folder, request.only else "", request.address, not_asked_for) catch error {
       warn_of_leftover(error)
     }
   }
@@ -197,7 +198,7 @@ fn Restorer.restore(edit self, folder: io.Folder, path: Str) -> Outcome {
     outcome = @write(folder, listed, existing) catch e {
       is_disk_full =
         e is io.Error(io.Error { reason: :full, .. }) | NotKept(NotKept { reason: :full })
-      give_up(folder, path, is_disk_full)
+      give_up(folder, listed, @request.address, is_disk_full)
       fail e
     }
   }
@@ -291,9 +292,13 @@ fn Restorer.write(
 }
 
 // A draft is kept for the next run, unless it would leave no room for the other files.
-fn give_up(folder: io.Folder, path: Str, is_disk_full: Bool) {
+fn give_up(folder: io.Folder, listed: Manifest, address: Hash, is_disk_full: Bool) {
   {
-    if is_disk_full { draft.discard(folder, path) } else { draft.discard_if_empty(folder, path) }
+    if is_disk_full {
+      draft.discard_own(folder, listed, address)
+    } else {
+      draft.discard_if_empty(folder, listed.path)
+    }
   } catch error {
     warn_of_leftover(error)
   }
