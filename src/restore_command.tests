@@ -1093,6 +1093,19 @@ test "whatever fails, a file that's right for one spelling isn't replaced for an
   })
 }
 
+test "a file that the user puts right during its download isn't replaced" {
+  (saved, restored) = each(("old", "A"), ("new", "a"))
+  with_two_spellings("a", "mine", () => {
+    set_peer_behavior("vault", Behavior { path: "/chunks/get", response: :slow(10s) })
+    process = start_command(restore_words(keeping))
+    wait(5s)
+    _ = Meddling.save_anew.write(saved)
+
+    expect process.wait_for_exit(1m) == 1 and process.stdout().starts_with("{restored}: ")
+    expect text_of("a") == saved and not names_in("out").has("A.old")
+  })
+}
+
 test "a file isn't restored into another spelling of a work folder, which would then be removed" {
   work = ".chunkup-unfinished-{hash_of("a")}"
   path = each(work.upper_ascii(), work.replace(".c", ".C")) + "/b"
