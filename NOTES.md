@@ -51,7 +51,7 @@
 - `--replace` doesn't replace the run's own journal, if that's in the folder, and reports it as not restored.
 - Before `--replace` replaces a file, it gets the manifest of each other spelling of that name that was asked for. If one fails ten times, the file stays, since it may be right, and counts among the five that use up their tries. One that gets a 404, or whose chunks are flawed, matches no file.
 - Those spellings are looked for among paths that differ only in case, in how an accent is encoded, in dots at the end of a name or in spaces around it. A FAT disk's short name, such as `LONGNA~1`, is only noticed once its file has been restored or found right.
-- A file is judged as it is before its download. So if it becomes right during that, it's still replaced.
+- A file whose size, time or identity changes during its download is compared again before it's replaced.
 - Unfinished work is kept beside its file, in a folder named `.chunkup-unfinished-` and 64 hex digits. A backup passes over any folder with such a name, with a warning that doesn't change the exit code, and a path that leads through one, even in capitals, isn't restored.
 - All unfinished work on a file is removed once a restore has that file right. If the file fills the disk, only the work of restores from this address into this folder is removed. A restore that gets every file also removes the rest of their work, in the folder or under `--only`, which was for files that are no longer listed. If work can't be removed, there's a warning that doesn't change the exit code.
 - Work is known to be a folder's by how far below it it is, so the folder may be moved. An earlier release's work doesn't say. It's carried on from, but stays if its file is no longer listed.

@@ -194,8 +194,9 @@ fn Restorer.restore(edit self, folder: io.Folder, path: Str) -> Outcome {
 
   var outcome = Outcome { totals: Totals { skipped: listed.size }, kept_as: none }
   existing = open_existing(folder, path)
+  compared = existing.map(file => file.stat())
   if existing is not some(file) or @must_replace(file, folder, listed) {
-    outcome = @write(folder, listed, existing) catch e {
+    outcome = @write(folder, listed, existing, compared) catch e {
       is_disk_full =
         e is io.Error(io.Error { reason: :full, .. }) | NotKept(NotKept { reason: :full })
       give_up(folder, listed, @request.address, is_disk_full)
@@ -268,13 +269,15 @@ fn is_right_for(path: Str, file: io.File) -> Bool {
   fault is none or (fault is some(:unreadable) and find_fault(file, listed) is none)
 }
 
+// `compared` describes the existing file as it was when it was found to need replacing.
 fn Restorer.write(
   edit self,
   folder: io.Folder,
   listed: Manifest,
   take existing: io.File?,
+  compared: io.Stat?,
 ) -> Outcome {
-  claim if succeeds { was_written(listed.path) }
+  claim if succeeds { is_in_place(listed.path) }
 
   var unfinished = draft.open(folder, listed, @request.address)
   var sources = unfinished.open_others()
@@ -284,6 +287,13 @@ fn Restorer.write(
   fetched = assembler.fill(edit unfinished, listed, sources, @request.average, edit @client)
   totals = Totals { fetched, skipped: listed.size - fetched }
   if not is_new {
+    // The user may have put it right during the download.
+    if folder.stat(listed.path) != compared
+        and open_existing(folder, listed.path) is some(saved)
+        and not @must_replace(saved, folder, listed) {
+      return Outcome { totals, kept_as: none }
+    }
+
     return Outcome { totals, kept_as: unfinished.replace(folder, listed, @keeper) }
   }
 
