@@ -1,7 +1,7 @@
 # Notes
 
 ## Open questions
-- Rule 9 has one known gap, which README.md describes: unfinished work that the disk failed to sync, and that its run couldn't cut off, is carried on from. Copying that work on every resumed restore would close the gap, but takes its time and room again. Is that worth it?
+- Rule 16 has one known gap. Other spellings of a name are looked for among paths that differ only in case, in how an accent is encoded, in dots at the end of a name or in spaces around it. So if the server lists both a long name and its FAT short name, such as `LONGNA~1`, a file that's right for the later one is replaced for the earlier. Finding those would take a lookup of every listed path. Is that worth it?
 
 ## Rules that must always hold
 1. Joining the chunks that a file's manifest lists gives back the file exactly.
@@ -12,7 +12,7 @@
 6. The server never gets requests faster than its rate.
 7. A run never reports success when a file wasn't backed up, or if it backed up nothing.
 8. A backup makes no request for a folder other than the one that the journal remembers, unless the user gave `--moved`.
-9. A restored file appears under its name only when it's whole and matches its manifest. Until then, whatever was there stays as it was, even through a kill or a power cut.
+9. A restored file appears under its name only when it's whole and matches its manifest. Until then, whatever was there stays as it was, even through a kill or a power cut. README.md gives the one gap, after a failed sync, which the owner has accepted so that a resumed restore needn't copy its work.
 10. Whatever the server says, a restore writes nothing outside its folder and the journals' folder.
 11. A restore never reports success when a file that was asked for wasn't restored, or if it undid one that it reported as restored.
 12. A restore replaces nothing but a regular file, and that only with `--replace`.
@@ -50,11 +50,10 @@
 - A read error is any failure of a read that has no more exact reason, such as an input/output error. A file that gives one matches no backup, but it's read once more before it's taken not to match another spelling's. Its readable chunks are reused, apart from shifted ones near the error.
 - `--replace` doesn't replace the run's own journal, if that's in the folder, and reports it as not restored.
 - Before `--replace` replaces a file, it gets the manifest of each other spelling of that name that was asked for. If one fails ten times, the file stays, since it may be right, and counts among the five that use up their tries. One that gets a 404, or whose chunks are flawed, matches no file.
-- Those spellings are looked for among paths that differ only in case, in how an accent is encoded, in dots at the end of a name or in spaces around it. A FAT disk's short name, such as `LONGNA~1`, is only noticed once its file has been restored or found right.
-- A file whose size, time or identity changes during its download is compared again before it's replaced.
+- A file whose size, time or identity changes during its download is compared again when that ends. A save after that is replaced, or kept, even if it's right.
 - Unfinished work is kept beside its file, in a folder named `.chunkup-unfinished-` and 64 hex digits. A backup passes over any folder with such a name, with a warning that doesn't change the exit code, and a path that leads through one, even in capitals, isn't restored.
 - All unfinished work on a file is removed once a restore has that file right. If the file fills the disk, only the work of restores from this address into this folder is removed. A restore that gets every file also removes the rest of their work, in the folder or under `--only`, which was for files that are no longer listed. If work can't be removed, there's a warning that doesn't change the exit code.
-- Work is known to be a folder's by how far below it it is, so the folder may be moved. An earlier release's work doesn't say. It's carried on from, but stays if its file is no longer listed.
+- Work records its depth below its restore's folder, so it's still that folder's if the folder is moved. An earlier release's work doesn't. It's carried on from, but stays if its file is no longer listed.
 - Folders that were made for a file stay, even if it isn't restored.
 
 ### Keeping old files

@@ -1,5 +1,5 @@
 // Fills a draft with a manifest's chunks, in order, and downloads only those that aren't at hand.
-// One that gives a read error isn't at hand. A failing disk's reason is `other`.
+// One that gives a read error, whose reason is `other`, isn't at hand.
 import io
 import ./chunker { Average }
 import ./downloader { Downloader }
