@@ -1,8 +1,5 @@
 # Notes
 
-## Open questions
-- Rule 16 has one known gap. Other spellings of a name are looked for among paths that differ only in case, in how an accent is encoded, in dots at the end of a name or in spaces around it. So if the server lists both a long name and its FAT short name, such as `LONGNA~1`, a file that's right for the later one is replaced for the earlier. Finding those would take a lookup of every listed path. Is that worth it?
-
 ## Rules that must always hold
 1. Joining the chunks that a file's manifest lists gives back the file exactly.
 2. Every chunk is between the minimum and the maximum size, except that a file's last one may be smaller.
@@ -19,7 +16,7 @@
 13. A restore changes neither the journal's chunks nor its remembered folder.
 14. A restore's unfinished work is never backed up.
 15. With `--keep-old`, a restore loses nothing that was in the folder, and overwrites nothing in order to keep a file.
-16. A restore never replaces a file that's right for a path that was asked for.
+16. A restore never replaces a file that's right for a path that was asked for. README.md gives the one gap, a FAT short name.
 17. A finished restore leaves other folders' restores their work, except on a file that it has itself restored.
 
 ## Other rules
@@ -33,7 +30,7 @@
 - After a broken upload, the server is asked again before anything is resent. That, or a 413, halves the batch, and each good upload adds one chunk back.
 - "Sent" counts each chunk that this run uploaded and had confirmed, once, without retries or headers. "Skipped" counts the files' other confirmed bytes, including repeated chunks.
 - A journal belongs to a server's address as it's written, apart from a closing slash, and not to a token. A second run with the same journal exits with 2, and doesn't wait.
-- A backup sets its journal's folder once it has listed the folder, even an empty one, and that's on the disk before any request. A run that exits with 2 leaves the remembered folder as it was. That includes one that can't write the folder down, or can't find its absolute path, as on a Linux without /proc or for a path of 4,096 bytes or more.
+- A backup sets its journal's folder once it has listed the folder, even an empty one, and that's on the disk before any request. A run that exits with 2 leaves the remembered folder as it was, unless the disk fails both at writing the new one and at undoing that. That includes one that can't write the folder down, or can't find its absolute path, as on a Linux without /proc or for a path of 4,096 bytes or more.
 - A journal that has no folder, such as one from an earlier release, takes that of its next backup and keeps its chunks. A folder's line that's damaged is passed over, so the one before it counts, if there is one.
 - The user gives the rate, and it holds for one address and journal.
 - A run waits one request's interval before it begins, and from the end of each request to the start of the next. So the rate holds from one run to the next, and however long a request takes to arrive. It can't allow for one that arrives after the run gave up on it, or for another run that calls the same server by another address.
