@@ -336,6 +336,21 @@ test "a folder with only unfinished work has nothing to back up, but is remember
   })
 }
 
+test "a chunk size of 255 is refused, and the largest size and rate are taken" {
+  work = ".chunkup-unfinished-{"0123456789abcdef".repeat(4)}"
+  totals = "Backed up 0 files: 0 bytes sent, 0 skipped\n"
+  with_files([("photos/index.db", "one"), ("disk/{work}/part", "two")], () => {
+    for (arguments, exit_code, stdout, complaint) in [
+      ("photos --server http://127.0.0.1:1 --chunk-size 255", 2, "", "--chunk-size"),
+      ("disk --server http://127.0.0.1:1 --chunk-size 16777216 --rate 60000", 1, totals, "nothing"),
+      ("photos --server http://127.0.0.1:1/", 2, "", "--moved"),  // So that run did begin.
+    ] {
+      run = run_command("{arguments} --journal j")
+      expect run.exit_code == exit_code and run.stdout == stdout and run.stderr.contains(complaint)
+    }
+  })
+}
+
 test "a server that refuses the user stops the run" {
   with_files([("data/a", "1"), ("data/b", "2")], () => {
     set_peer("vault", :status(401))

@@ -160,6 +160,20 @@ test "nothing but a regular file is replaced, even if it comes during the downlo
   })
 }
 
+test "a file that's deleted during its download comes back in the next run, which fetches nothing" {
+  with_backup([("a", "one")], () => {
+    write_file("out/a", "mine")
+    set_peer_behavior("vault", Behavior { path: "/chunks/get", response: :slow(10s) })
+    process = start_command(restore_words("out --replace"))
+    wait(5s)
+    remove_file("out/a")
+
+    expect process.wait_for_exit(1m) == 1
+    expect process.stderr().starts_with("chunkup: a: not restored: no such file or folder\n")
+    expect restore_into("out").exit_code == 0 and is_restored("a") and times_asked_for("one") == 1
+  })
+}
+
 test "a file that's in the place of a folder stays" {
   with_four_files(() => {
     write_file("out/d", "mine")
@@ -263,6 +277,20 @@ test "a restore that can't begin says why" {
     run = run_command("{arguments} --server http://127.0.0.1:1 --journal j")
     expect run.exit_code == 2 and run.stdout == ""
     expect complaints.all(word => run.stderr.contains(word))
+  })
+}
+
+test "a restore with a wrong setting doesn't create its folder" {
+  (options, complaint) = each(
+    ("--server http://127.0.0.1:1 --journal j --rate 60001", "--rate"),
+    ("--server http://127.0.0.1:1 --journal photos/index.db", "index.db"),
+    ("--server ftp://127.0.0.1 --journal j", "https"),
+  )
+
+  with_files([("photos/index.db", "one")], () => {
+    run = run_command("--restore out {options}")
+    expect run.exit_code == 2 and run.stdout == "" and run.stderr.contains(complaint)
+    expect not names_in(".").has("out")
   })
 }
 
@@ -1059,6 +1087,32 @@ test "a file that's right for an earlier spelling stays, unless --only chooses t
     expect text_of("A") == "old"
 
     expect restore_into("out --replace --only a").exit_code == 0 and text_of("A") == "new"
+  })
+}
+
+const clash_of_a = """
+  chunkup: a: not restored: this disk takes its name for that of another file, so choose one with --only
+  chunkup: the restore is incomplete
+
+  """
+
+test "without --replace, a later spelling is reported as a clash, and not as a different file" {
+  with_two_spellings("A", "old", () => {
+    run = restore_into("out")
+    expect run.exit_code == 1 and run.stderr == clash_of_a and text_of("A") == "old"
+  })
+}
+
+test "a file that was reported as restored stays, even if the server then loses its manifest" {
+  with_two_spellings("A", "old", () => {
+    first_line = "A: 0 bytes fetched, 3 skipped\n"
+    process = start_command(restore_words("out --replace --rate 6"))
+    wait_for(10m, () => process.stdout() == first_line)
+    Peers.manifest_mishaps["A"] = FakeResponse { status: 404 }
+
+    expect process.wait_for_exit(10m) == 1 and process.stderr() == clash_of_a
+    expect process.stdout() == first_line + "Restored 1 file: 0 bytes fetched, 3 skipped\n"
+    expect text_of("A") == "old"
   })
 }
 
