@@ -1,5 +1,4 @@
 // Restores each file that the server lists into a folder, and tells the user how it went.
-import file_details
 import io
 import printf
 import system
@@ -7,9 +6,10 @@ import ./assembler
 import ./chunker { Average }
 import ./downloader { Downloader }
 import ./draft { Draft }
+import ./judge { Judge, Obstacle, OldFile }
 import ./keeper { Keeper, NotKept }
 import ./manifest { Flaw, Hash, Manifest }
-import ./spellings { Spellings }
+import ./spellings
 
 // The server is taken for dead once this many files are stuck, with none restored between them.
 const max_stuck_files = 5
@@ -27,7 +27,7 @@ pub data Request {
 pub data Totals { fetched: Size = 0, skipped: Size = 0 }
 
 // What became of a file that was restored.
-data Outcome { totals: Totals, kept_as: Text? }
+data Outcome { totals: Totals, kept_as: Text? = none }
 
 pub data Report {
   files_restored: Size = 0,  // This includes those that were already right.
@@ -36,25 +36,13 @@ pub data Report {
   stopped_by: LogLine? = none,
 }
 
-// Why a file is left out, though the server and the disk work.
-table Obstacle  | message: LogLine {
-  unsafe_path   | "its path isn't a plain one below the folder"
-  reserved_path | "its path has a name that's kept for unfinished work"
-  not_regular   | "something other than a regular file is there"
-  differs       | "a different file is there, and only --replace replaces it"
-  unreadable    | "the file that's there can't be read, and only --replace replaces it"
-  own_journal   | "it's this run's journal, so use another --journal"
-  name_clash    | "this disk takes its name for that of another file, so choose one with --only"
+table BadPath | message: LogLine {
+  not_plain   | "its path isn't a plain one below the folder"
+  reserved    | "its path has a name that's kept for unfinished work"
 }
 
 // What a run carries from one file to the next.
-unique type Restorer {
-  request: Request,
-  client: Downloader,
-  keeper: Keeper?,
-  spellings: Spellings,                           // Of the paths that were asked for.
-  restored: Map<(Int, Int), List<Text>> = Map(),  // The paths, by their file's device and inode.
-}
+unique type Restorer { request: Request, client: Downloader, keeper: Keeper?, judge: Judge }
 
 // Goes on past a problem with one file, and stops at one that every file would meet.
 pub fn run(folder: io.Folder, request: Request) -> Report {
@@ -102,11 +90,12 @@ pub fn run(folder: io.Folder, request: Request) -> Report {
   }
 
   keeper = if request.keeps_old { Keeper.new(paths) } else { none }
-  asked_for = Spellings.of(paths.filter(path => request.includes(path)))
-  var restorer = Restorer { request, client: Downloader.new(), keeper, spellings: asked_for }
+  asked_for = paths.filter(path => request.includes(path))
+  judge = Judge.new(asked_for, request.may_replace, keeper, request.journal)
+  var restorer = Restorer { request, client: Downloader.new(), keeper, judge }
   var report = Report {}, stuck_files = 0
   for at, path in paths {
-    invariant identical(restorer.request, request)
+    invariant restorer.judge.may_replace == request.may_replace
     invariant (restorer.keeper is not none) == request.keeps_old
     invariant if not report.has_left_out {
       every earlier in paths[..at] { is_dealt_with(earlier, request) }
@@ -116,6 +105,7 @@ pub fn run(folder: io.Folder, request: Request) -> Report {
 
     outcome = restorer.restore(folder, path) catch e {
       match e {
+        BadPath(bad_path) => report.leave_out(path, bad_path.message)
         Obstacle(obstacle) => report.leave_out(path, obstacle.message)
         Flaw(flaw) => report.leave_out(path, flaw.message)
         NotKept(not_kept) => report.leave_out(path, not_kept.message())
@@ -183,122 +173,94 @@ fn Request.includes(self, path: Str) -> Bool {
 
 fn Restorer.restore(edit self, folder: io.Folder, path: Str) -> Outcome {
   claim if succeeds { is_in_place(path) }
-  claim if not (old @request).may_replace {
+  claim if not (old @judge.may_replace) {
     io.Folder.rename never called and io.Folder.swap never called
   }
 
-  claim identical(@request, old @request)
+  claim identical(@request, old @request) and @judge.may_replace == old @judge.may_replace
 
   check_path(path)
   listed = downloader.get_manifest(path).check()
 
-  var outcome = Outcome { totals: Totals { skipped: listed.size }, kept_as: none }
-  existing = open_existing(folder, path)
-  compared = existing.map(file => file.stat())
-  if existing is not some(file) or @must_replace(file, folder, listed) {
-    outcome = @write(folder, listed, existing, compared) catch e {
-      is_disk_full =
-        e is io.Error(io.Error { reason: :full, .. }) | NotKept(NotKept { reason: :full })
-      give_up(folder, listed, @request.address, is_disk_full)
-      fail e
-    }
+  outcome = match take @judge.examine(folder, listed) {
+    :right => Outcome { totals: Totals { skipped: listed.size } }
+    :must_stay(obstacle) => fail obstacle
+    :missing => @write(folder, listed, none)
+    :replaceable(old_file) => @write(folder, listed, old_file)
   }
 
   draft.discard(folder, path) catch error { warn_of_leftover(error) }
-  stat = folder.stat(path) else fail folder.error(path, :missing)
-  @restored.get_or_insert((stat.device, stat.inode), []).push(path)
+  @judge.note_restored(folder, path)
   outcome
 }
 
 // An `io.Folder` refuses to leave itself whatever the path, but this saves asking the server.
-fn check_path(path: Str) fails Obstacle {
+fn check_path(path: Str) fails BadPath {
   // An escape that no backup sends could be a second spelling of another file's name.
-  if system.encode_file_name(path) is none { fail Obstacle.unsafe_path }
+  if system.encode_file_name(path) is none { fail BadPath.not_plain }
 
   parts = path.split('/').list()
   for at, part in parts {
-    if part is "" | "." | ".." { fail Obstacle.unsafe_path }
-    if at < parts.size - 1 and draft.is_work_path(spellings.key(part)) {
-      fail Obstacle.reserved_path
+    if part is "" | "." | ".." { fail BadPath.not_plain }
+    if at < parts.size - 1 and draft.is_work_path(spellings.key(part)) { fail BadPath.reserved }
+  }
+}
+
+fn Restorer.write(edit self, folder: io.Folder, listed: Manifest, take over: OldFile?) -> Outcome {
+  claim if succeeds { is_in_place(listed.path) }
+
+  {
+    match take over {
+      none => @create(folder, listed)
+      some(old_file) => @replace(folder, listed, old_file)
+    }
+  } catch e {
+    is_disk_full =
+      e is io.Error(io.Error { reason: :full, .. }) | NotKept(NotKept { reason: :full })
+    give_up(folder, listed, @request.address, is_disk_full)
+    fail e
+  }
+}
+
+fn Restorer.create(edit self, folder: io.Folder, listed: Manifest) -> Outcome {
+  (filled, totals) = @download(folder, listed, existing: none)
+  filled.publish(folder, listed)
+  Outcome { totals }
+}
+
+fn Restorer.replace(
+  edit self,
+  folder: io.Folder,
+  listed: Manifest,
+  take old_file: OldFile,
+) -> Outcome {
+  (filled, totals) = @download(folder, listed, take old_file.file)
+
+  // The user may have put it right during the download.
+  if folder.stat(listed.path) != old_file.stat {
+    match @judge.examine(folder, listed) {
+      :right => return Outcome { totals }
+      :must_stay(obstacle) => fail obstacle
+      :missing | :replaceable(_) => {}  // `Draft.replace` reports a file that has gone.
     }
   }
+
+  Outcome { totals, kept_as: filled.replace(folder, listed, @keeper) }
 }
 
-fn open_existing(folder: io.Folder, path: Str) -> io.File? {
-  stat = try folder.stat(path)
-  if stat.kind is not :file { fail Obstacle.not_regular }
-  folder.open(path)
-}
-
-// Returns none if the file is right.
-fn find_fault(file: io.File, listed: Manifest) -> Obstacle? {
-  is_right = listed.matches(file) catch io.Error { reason: :other, .. } { return :unreadable }
-  if is_right { none } else { :differs }
-}
-
-// Returns false if the file is right. Fails if it isn't, but has to stay.
-fn Restorer.must_replace(self, file: io.File, folder: io.Folder, listed: Manifest) -> Bool {
-  fault = find_fault(file, listed) else return false
-  if file.stat().is_same_file(@request.journal) { fail Obstacle.own_journal }
-
-  if @was_restored(file, folder, listed.path) { fail Obstacle.name_clash }
-  if not @request.may_replace { fail fault }
-  for other in @spellings.others(folder, listed.path) {
-    if is_right_for(other, file) { fail Obstacle.name_clash }
-  }
-
-  // The name is chosen after the download, which would be wasted if there's none to be had.
-  if @keeper is some(keeper) { _ = keeper.free_name(folder, listed.path) }
-  true
-}
-
-// Where case is ignored, two paths can be one name. Hard links are two names, and can be parted.
-fn Restorer.was_restored(self, file: io.File, folder: io.Folder, path: Str) -> Bool {
-  found = file_details.metadata_of(file)
-  paths = @restored.get((found.device, found.inode)) else return false
-  found.links == 1 or @spellings.others(folder, path).any(other => paths.has(other))
-}
-
-// Fails if the server doesn't say, since the file may be right.
-fn is_right_for(path: Str, file: io.File) -> Bool {
-  sent = downloader.get_manifest(path) catch :refused(:rejected(404)) { return false }
-  listed = sent.check() catch _ { return false }  // No file matches a flawed manifest.
-
-  // A read error may pass, so the file gets a second reading before another backup takes its place.
-  fault = find_fault(file, listed)
-  fault is none or (fault is some(:unreadable) and find_fault(file, listed) is none)
-}
-
-// `compared` describes the existing file as it was when it was found to need replacing.
-fn Restorer.write(
+// Returns a draft of the whole file. It reuses what earlier work and the `existing` file have.
+fn Restorer.download(
   edit self,
   folder: io.Folder,
   listed: Manifest,
   take existing: io.File?,
-  compared: io.Stat?,
-) -> Outcome {
-  claim if succeeds { is_in_place(listed.path) }
-
+) -> (Draft, Totals) {
   var unfinished = draft.open(folder, listed, @request.address)
   var sources = unfinished.open_others()
-  is_new = existing is none
   if take existing is some(file) { sources.push(file) }
 
   fetched = assembler.fill(edit unfinished, listed, sources, @request.average, edit @client)
-  totals = Totals { fetched, skipped: listed.size - fetched }
-  if not is_new {
-    // The user may have put it right during the download.
-    if folder.stat(listed.path) != compared
-        and open_existing(folder, listed.path) is some(saved)
-        and not @must_replace(saved, folder, listed) {
-      return Outcome { totals, kept_as: none }
-    }
-
-    return Outcome { totals, kept_as: unfinished.replace(folder, listed, @keeper) }
-  }
-
-  unfinished.publish(folder, listed)
-  Outcome { totals, kept_as: none }
+  (unfinished, Totals { fetched, skipped: listed.size - fetched })
 }
 
 // A draft is kept for the next run, unless it would leave no room for the other files.
