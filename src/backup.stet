@@ -4,10 +4,10 @@ import printf
 import system
 import ./backup_server { Server }
 import ./chunker { Average }
-import ./draft
 import ./journal { Journal }
 import ./manifest { Manifest }
 import ./uploader { Problem, Totals, Uploader }
+import ./work_folder
 
 // The server is taken for dead once this many manifests are stuck, with none saved between them.
 const max_stuck_manifests = 5
@@ -99,7 +99,7 @@ fn list_all(folder: io.Folder, edit report: Report) -> List<io.Entry> fails io.E
       is_new = seen.add(name)
       {
         stat = folder.stat(name) else fail folder.error(name, :missing)
-        if stat.kind is :folder and draft.is_work_path(name) {
+        if stat.kind is :folder and work_folder.is_at(name) {
           if is_new {
             warn(name, "passed over, since it's a restore's unfinished work")
           }

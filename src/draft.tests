@@ -1,5 +1,6 @@
 import file_details
 import system { FakeDisk }
+import ./cleanup
 import ./manifest { Chunk }
 
 with Fs, Disk, FileInfo, FileControl = FakeDisk.new()
@@ -21,7 +22,7 @@ fn draft_with(listed: Manifest, contents: [u8]) -> Draft {
 fn restore(path: Str, contents: [u8]) {
   listed = manifest_of(path, contents)
   draft_with(listed, contents).publish(out(), listed)
-  discard(out(), path)
+  cleanup.after_restored_file(out(), path)
 }
 
 fn mode_of(path: Str) -> Int? { file_details.metadata_in(out(), path)?.mode }
@@ -100,7 +101,7 @@ test "a draft that's in use is neither opened nor removed by another run" {
   listed = manifest_of("a", "one")
   draft = draft_with(listed, "one")
   expect open(out(), manifest_of("a", "two"), vault()) fails io.Error { reason: :busy, .. }
-  discard(out(), "a")
+  cleanup.after_restored_file(out(), "a")
 
   draft.publish(out(), listed)
   expect out().read("a") == "one".bytes
@@ -108,8 +109,9 @@ test "a draft that's in use is neither opened nor removed by another run" {
 
 test "work that was given up is kept only if it has something in it" {
   (contents, names) = each(("", 0), ("o", 1))
-  _ = draft_with(manifest_of("a", "one"), contents)
-  discard_if_empty(out(), "a")
+  listed = manifest_of("a", "one")
+  _ = draft_with(listed, contents)
+  cleanup.after_failed_file(out(), listed, vault(), is_disk_full: false)
   expect out().list_names().size == names
 }
 
@@ -132,7 +134,9 @@ test "a sweep takes only this address's work, below its folder, that no run is u
   }
 
   out().make_folders("b/closed", mode: 0)
-  discard_below(out(), "b", vault(), spared: [])
-  kept = ["a", "b/c", "b/d/e", "bb/f", "b/g", "b/h"].filter(path => out().exists(work_path(path)))
+  cleanup.after_complete_run(out(), "b", vault(), spared: [])
+  kept = ["a", "b/c", "b/d/e", "bb/f", "b/g", "b/h"].filter(
+    path => out().exists(work_folder.path_for(path))
+  )
   expect kept == ["a", "bb/f", "b/g", "b/h"]
 }

@@ -3,6 +3,7 @@
 import file_details
 import io
 import system { FsError }
+import ./work_folder
 
 // The old file can't be kept, so it mustn't be replaced.
 pub data NotKept { reason: FsError }
@@ -37,7 +38,7 @@ pub fn Keeper.replace(self, file: io.File, folder: io.Folder, path: Str, staged:
     io.Folder.rename_new,
   ]
 
-  kept = @keep(file, folder, path, scratch: "{staged}.old")
+  kept = @keep(file, folder, path, scratch: work_folder.old_copy_name(staged))
 
   // Unlike a rename, a swap doesn't destroy a file that was saved at the last moment. Some disks
   // can't swap, and a file that's open for writing isn't swapped.

@@ -4,12 +4,14 @@ import printf
 import system
 import ./assembler
 import ./chunker { Average }
+import ./cleanup
 import ./downloader { Downloader }
 import ./draft { Draft }
 import ./judge { Judge, Obstacle, OldFile }
 import ./keeper { Keeper, NotKept }
 import ./manifest { Flaw, Hash, Manifest }
 import ./spellings
+import ./work_folder
 
 // The server is taken for dead once this many files are stuck, with none restored between them.
 const max_stuck_files = 5
@@ -134,7 +136,8 @@ pub fn run(folder: io.Folder, request: Request) -> Report {
   // Any other work of this folder's was for a file that the server no longer lists.
   if report.is_complete() {
     not_asked_for = paths.filter(path => not request.includes(path))
-    draft.discard_below(folder, request.only else "", request.address, not_asked_for) catch error {
+    below = request.only else ""
+    cleanup.after_complete_run(folder, below, request.address, not_asked_for) catch error {
       warn_of_leftover(error)
     }
   }
@@ -189,7 +192,7 @@ fn Restorer.restore(edit self, folder: io.Folder, path: Str) -> Outcome {
     :replaceable(old_file) => @write(folder, listed, old_file)
   }
 
-  draft.discard(folder, path) catch error { warn_of_leftover(error) }
+  cleanup.after_restored_file(folder, path) catch error { warn_of_leftover(error) }
   @judge.note_restored(folder, path)
   outcome
 }
@@ -202,7 +205,7 @@ fn check_path(path: Str) fails BadPath {
   parts = path.split('/').list()
   for at, part in parts {
     if part is "" | "." | ".." { fail BadPath.not_plain }
-    if at < parts.size - 1 and draft.is_work_path(spellings.key(part)) { fail BadPath.reserved }
+    if at < parts.size - 1 and work_folder.is_at(spellings.key(part)) { fail BadPath.reserved }
   }
 }
 
@@ -217,7 +220,10 @@ fn Restorer.write(edit self, folder: io.Folder, listed: Manifest, take over: Old
   } catch e {
     is_disk_full =
       e is io.Error(io.Error { reason: :full, .. }) | NotKept(NotKept { reason: :full })
-    give_up(folder, listed, @request.address, is_disk_full)
+    cleanup.after_failed_file(folder, listed, @request.address, is_disk_full) catch error {
+      warn_of_leftover(error)
+    }
+
     fail e
   }
 }
@@ -261,19 +267,6 @@ fn Restorer.download(
 
   fetched = assembler.fill(edit unfinished, listed, sources, @request.average, edit @client)
   (unfinished, Totals { fetched, skipped: listed.size - fetched })
-}
-
-// A draft is kept for the next run, unless it would leave no room for the other files.
-fn give_up(folder: io.Folder, listed: Manifest, address: Hash, is_disk_full: Bool) {
-  {
-    if is_disk_full {
-      draft.discard_own(folder, listed, address)
-    } else {
-      draft.discard_if_empty(folder, listed.path)
-    }
-  } catch error {
-    warn_of_leftover(error)
-  }
 }
 
 fn is_only_about_file(problem: downloader.Problem) -> Bool {
