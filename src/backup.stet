@@ -1,23 +1,13 @@
-// Backs up each file in a folder, and tells the user how it went.
+// Backs up each file in a folder.
 import io
-import printf
 import system
 import ./backup_server { Server }
 import ./chunker { Average }
 import ./journal { Journal }
 import ./manifest { Manifest }
-import ./uploader { Problem, Totals, Uploader }
+import ./report { Report }
+import ./uploader { Problem, Uploader }
 import ./work_folder
-
-// The server is taken for dead once this many manifests are stuck, with none saved between them.
-const max_stuck_manifests = 5
-
-pub data Report {
-  files_saved: Size = 0,
-  has_left_out: Bool = false,  // A file or a folder couldn't be backed up.
-  totals: Totals = Totals {},
-  stopped_by: LogLine? = none,
-}
 
 // Goes on past a problem with one file, and stops at one that every file would meet. The journal
 // is left with `real_path` as its folder, unless this fails.
@@ -46,42 +36,28 @@ pub fn run(folder: io.Folder, real_path: Str, average: Average, take journal: Jo
   claim before Journal.remember(_, remembered) { remembered == real_path }
   claim before Uploader.back_up(_, _, _) { Journal.remember returned _ }
 
-  var report = Report {}
+  var report = Report.new(:backup)
   entries = list_all(folder, edit report)
 
   // This comes after the listing, so that a folder that can't be listed isn't remembered.
   journal.remember(real_path)
-  var uploader = Uploader.new(journal), stuck_manifests = 0
+  var uploader = Uploader.new(journal)
   for at, entry in entries {
-    invariant if report.files_saved > 0 { Server.post_manifest returned :saved }
+    invariant if report.files_done > 0 { Server.post_manifest returned :saved }
     invariant if not report.has_left_out {
       every earlier in entries[..at] { is_dealt_with(earlier) }
     }
 
     if entry.stat.kind is :folder { continue }
     if entry.stat.kind is not :file {
-      warn(entry.name, "passed over, since it isn't a regular file")
+      pass_over(entry.name, "it isn't a regular file")
       continue
     }
 
     back_up_file(folder, entry.name, average, edit uploader, edit report) catch problem {
-      if not is_only_about_file(problem) {
-        return Report { ..report, stopped_by: explain(problem) }
-      }
-
-      report.leave_out(entry.name, explain(problem))
-      if problem is :manifest_stuck(_) { stuck_manifests += 1 }
-      if stuck_manifests == max_stuck_manifests {
-        return Report {
-          ..report,
-          stopped_by: "{stuck_manifests} manifests in a row didn't get through",
-        }
-      }
-
-      continue
+      report_problem(edit report, entry.name, problem)
+      if report.has_stopped() { return report }
     }
-
-    stuck_manifests = 0
   }
 
   report
@@ -100,10 +76,7 @@ fn list_all(folder: io.Folder, edit report: Report) -> List<io.Entry> fails io.E
       {
         stat = folder.stat(name) else fail folder.error(name, :missing)
         if stat.kind is :folder and work_folder.is_at(name) {
-          if is_new {
-            warn(name, "passed over, since it's a restore's unfinished work")
-          }
-
+          if is_new { pass_over(name, "it's a restore's unfinished work") }
           continue
         }
 
@@ -163,14 +136,23 @@ fn back_up_file(
   }
 
   uploader.back_up(file, listed) catch problem {
-    report.add(uploader.count(listed))
+    report.add_bytes(uploader.count(listed))
     fail problem
   }
 
-  totals = uploader.count(listed)
-  report.add(totals)
-  report.files_saved += 1
-  Console.print("{printf.replace_control_chars(name)}: {describe_totals(totals)}")
+  report.add_file(name, uploader.count(listed))
+}
+
+// This doesn't make the backup incomplete.
+fn pass_over(name: Str, reason: LogLine) {
+  Log.line("chunkup: {name}: passed over, since {reason}")
+}
+
+fn report_problem(edit report: Report, name: Str, problem: Problem) {
+  if not is_only_about_file(problem) { return report.stop(explain(problem)) }
+
+  report.leave_out(name, explain(problem))
+  if problem is :manifest_stuck(_) { report.count_stuck_file() }
 }
 
 fn is_only_about_file(problem: Problem) -> Bool {
@@ -190,29 +172,4 @@ fn explain(problem: Problem) -> LogLine {
     :chunks_failed(failure) | :manifest_failed(failure) | :manifest_stuck(failure) =>
       system.unquoted_line(failure.reason())
   }
-}
-
-pub fn Report.is_complete(self) -> Bool {
-  @stopped_by is none and not @has_left_out and @files_saved > 0
-}
-
-fn Report.add(edit self, totals: Totals) {
-  @totals.sent += totals.sent
-  @totals.skipped += totals.skipped
-}
-
-fn Report.leave_out(edit self, name: Str, reason: LogLine) {
-  @has_left_out = true
-  warn(name, "not backed up: {reason}")
-}
-
-fn warn(name: Str, message: LogLine) { Log.line("chunkup: {name}: {message}") }
-
-pub fn Report.summary(self) -> Text {
-  "Backed up {@files_saved.with_noun("file", "files")}: {describe_totals(@totals)}"
-}
-
-fn describe_totals(totals: Totals) -> Text {
-  unit = if totals.sent == 1 { "byte" } else { "bytes" }
-  "{totals.sent.with_commas()} {unit} sent, {totals.skipped.with_commas()} skipped"
 }

@@ -1,7 +1,7 @@
 // chunkup FOLDER --server URL
 // chunkup --restore FOLDER --server URL
 //
-// Reads the settings, opens the journal and connects the backup to the real server.
+// Reads the settings, opens the journal and connects a backup or a restore to the real server.
 part restore_command
 
 import cli
@@ -12,11 +12,12 @@ import system
 import tasks
 import unix { FileInfo }
 import web
-import ./backup { Report }
+import ./backup
 import ./backup_server { Archive, HttpServer, Rate, Server }
 import ./chunker { Average }
 import ./journal { Journal }
 import ./manifest { Hash }
+import ./report { Report }
 import ./restore
 import ./uploader { Uploader }
 
@@ -123,8 +124,7 @@ fn real_path(folder: io.Folder) -> Text {
 // The run before this one may have made a request just now.
 fn wait_for_turn(rate: Rate) { _ = tasks.sleep(backup_server.request_interval(rate)) }
 
-// Fails only if the backup can't begin.
-fn run(options: Options, source: Path) -> Report {
+fn run_backup(options: Options, source: Path) -> Report {
   server = configured_server(options)
   folder = io.Folder.open_to_read(source)
   journal = open_journal(journal_folder(options), options.server.text())
@@ -141,6 +141,14 @@ fn run(options: Options, source: Path) -> Report {
   with Server = take server { backup.run(folder, path, options.chunk_size, journal) }
 }
 
+// Fails only if the run can't begin.
+fn run(options: Options) -> Report {
+  if options.restore is some(destination) { return run_restore(options, destination.path()) }
+
+  source = options.folder else panic("the options have one folder or the other")
+  run_backup(options, source.path())
+}
+
 fn main() -> u8 {
   // If the command line asks for a backup or a restore, it exits with 0 just when that's complete.
   claim cli.read<Options> failed
@@ -152,14 +160,6 @@ fn main() -> u8 {
   claim if result == 2 { Journal.remember never returned _ }
 
   options = cli.read<Options>("chunkup") catch e { return cli.report(e) }
-  if options.restore is some(destination) { return restore_command(options, destination.path()) }
-
-  source = options.folder else panic("the options have one folder or the other")
-  report = run(options, source.path()) catch e { return io.report(2, "chunkup: {e}") }
-
-  Console.print(report.summary())
-  if report.is_complete() { return 0 }
-  if report.stopped_by is some(reason) { return io.report(3, "chunkup: stopped early: {reason}") }
-  if not report.has_left_out { return io.report(1, "chunkup: found nothing to back up") }
-  io.report(1, "chunkup: the backup is incomplete")
+  report = run(options) catch e { return io.report(2, "chunkup: {e}") }
+  report.finish()
 }

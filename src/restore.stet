@@ -1,6 +1,5 @@
-// Restores each file that the server lists into a folder, and tells the user how it went.
+// Restores each file that the server lists into a folder.
 import io
-import printf
 import system
 import ./assembler
 import ./chunker { Average }
@@ -10,11 +9,9 @@ import ./draft { Draft }
 import ./judge { Judge, Obstacle, OldFile }
 import ./keeper { Keeper, NotKept }
 import ./manifest { Flaw, Hash, Manifest }
+import ./report { Report, Totals }
 import ./spellings
 import ./work_folder
-
-// The server is taken for dead once this many files are stuck, with none restored between them.
-const max_stuck_files = 5
 
 pub data Request {
   address: Hash,
@@ -25,18 +22,8 @@ pub data Request {
   average: Average,  // The backup's, if the user knows it.
 }
 
-// In bytes.
-pub data Totals { fetched: Size = 0, skipped: Size = 0 }
-
 // What became of a file that was restored.
 data Outcome { totals: Totals, kept_as: Text? = none }
-
-pub data Report {
-  files_restored: Size = 0,  // This includes those that were already right.
-  has_left_out: Bool = false,
-  totals: Totals = Totals {},
-  stopped_by: LogLine? = none,
-}
 
 table BadPath | message: LogLine {
   not_plain   | "its path isn't a plain one below the folder"
@@ -87,15 +74,16 @@ pub fn run(folder: io.Folder, request: Request) -> Report {
     Draft.replace,
   ]
 
+  var report = Report.new(:restore)
   paths = downloader.list_paths() catch problem {
-    return Report { stopped_by: "can't list the files: {explain(problem)}" }
+    report.stop("can't list the files: {explain(problem)}")
+    return report
   }
 
   keeper = if request.keeps_old { Keeper.new(paths) } else { none }
   asked_for = paths.filter(path => request.includes(path))
   judge = Judge.new(asked_for, request.may_replace, keeper, request.journal)
   var restorer = Restorer { request, client: Downloader.new(), keeper, judge }
-  var report = Report {}, stuck_files = 0
   for at, path in paths {
     invariant restorer.judge.may_replace == request.may_replace
     invariant (restorer.keeper is not none) == request.keeps_old
@@ -112,25 +100,14 @@ pub fn run(folder: io.Folder, request: Request) -> Report {
         Flaw(flaw) => report.leave_out(path, flaw.message)
         NotKept(not_kept) => report.leave_out(path, not_kept.message())
         io.Error(error) => report.leave_out(path, "{error.reason}")
-        downloader.Problem(problem) => {
-          if not is_only_about_file(problem) {
-            return Report { ..report, stopped_by: explain(problem) }
-          }
-
-          report.leave_out(path, explain(problem))
-          if problem is :stuck(_) { stuck_files += 1 }
-        }
+        downloader.Problem(problem) => report_problem(edit report, path, problem)
       }
 
-      if stuck_files == max_stuck_files {
-        return Report { ..report, stopped_by: "{stuck_files} files in a row didn't get through" }
-      }
-
+      if report.has_stopped() { return report }
       continue
     }
 
-    report.add(path, outcome)
-    stuck_files = 0
+    report.add_file(path, outcome.totals, outcome.kept_as)
   }
 
   // Any other work of this folder's was for a file that the server no longer lists.
@@ -266,7 +243,14 @@ fn Restorer.download(
   if take existing is some(file) { sources.push(file) }
 
   fetched = assembler.fill(edit unfinished, listed, sources, @request.average, edit @client)
-  (unfinished, Totals { fetched, skipped: listed.size - fetched })
+  (unfinished, Totals { transferred: fetched, skipped: listed.size - fetched })
+}
+
+fn report_problem(edit report: Report, path: Str, problem: downloader.Problem) {
+  if not is_only_about_file(problem) { return report.stop(explain(problem)) }
+
+  report.leave_out(path, explain(problem))
+  if problem is :stuck(_) { report.count_stuck_file() }
 }
 
 fn is_only_about_file(problem: downloader.Problem) -> Bool {
@@ -275,32 +259,4 @@ fn is_only_about_file(problem: downloader.Problem) -> Bool {
 
 fn explain(problem: downloader.Problem) -> LogLine { system.unquoted_line(problem.reason()) }
 
-pub fn Report.is_complete(self) -> Bool {
-  @stopped_by is none and not @has_left_out and @files_restored > 0
-}
-
-fn Report.add(edit self, path: Str, outcome: Outcome) {
-  @files_restored += 1
-  @totals.fetched += outcome.totals.fetched
-  @totals.skipped += outcome.totals.skipped
-
-  var line = "{path}: {describe_totals(outcome.totals)}"
-  if outcome.kept_as is some(name) { line.add(", old file kept as {name}") }
-  Console.print(printf.replace_control_chars(line))
-}
-
-fn Report.leave_out(edit self, path: Str, reason: LogLine) {
-  @has_left_out = true
-  Log.line("chunkup: {path}: not restored: {reason}")
-}
-
 fn warn_of_leftover(error: io.Error) { Log.line("chunkup: unfinished work may be left: {error}") }
-
-pub fn Report.summary(self) -> Text {
-  "Restored {@files_restored.with_noun("file", "files")}: {describe_totals(@totals)}"
-}
-
-fn describe_totals(totals: Totals) -> Text {
-  unit = if totals.fetched == 1 { "byte" } else { "bytes" }
-  "{totals.fetched.with_commas()} {unit} fetched, {totals.skipped.with_commas()} skipped"
-}

@@ -1,18 +1,7 @@
-// Connects a restore to the real server, and turns its report into an exit code.
+// Connects a restore to the real server.
 part of main
 
-fn restore_command(options: Options, destination: Path) -> u8 {
-  report = run_restore(options, destination) catch e { return io.report(2, "chunkup: {e}") }
-
-  Console.print(report.summary())
-  if report.is_complete() { return 0 }
-  if report.stopped_by is some(reason) { return io.report(3, "chunkup: stopped early: {reason}") }
-  if not report.has_left_out { return io.report(1, "chunkup: found nothing to restore") }
-  io.report(1, "chunkup: the restore is incomplete")
-}
-
-// Fails only if the restore can't begin.
-fn run_restore(options: Options, destination: Path) -> restore.Report {
+fn run_restore(options: Options, destination: Path) -> Report {
   server = configured_server(options)
 
   // It's held for its lock, which keeps two runs from adding up to more than the server's rate.

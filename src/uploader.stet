@@ -5,6 +5,7 @@ import ./backup_server {
 }
 import ./journal { Journal }
 import ./manifest { Chunk, Hash, Manifest }
+import ./report { Totals }
 
 const max_query_size = 256
 
@@ -22,9 +23,6 @@ pub unique type Uploader {
   batch_size: BatchSize = max_batch_size,
   uploaded: Set<Hash> = Set(),  // The chunks that this run has sent, and hasn't yet counted.
 }
-
-// In bytes.
-pub data Totals { sent: Size = 0, skipped: Size = 0 }
 
 pub fn Uploader.new(take journal: Journal) -> Uploader { Uploader { journal } }
 
@@ -91,14 +89,14 @@ spec fn was_confirmed_by_server(hash: Hash) -> Bool {
 // Counts the file's confirmed chunks, even if `back_up` failed partway. A chunk counts as sent
 // once, however many tries it took, and its repeats count as skipped.
 pub fn Uploader.count(edit self, manifest: Manifest) -> Totals {
-  claim result.sent + result.skipped
+  claim result.transferred + result.skipped
     == manifest.chunks.sum(chunk => if @journal.confirmed.has(chunk.hash) { chunk.size } else { 0 })
 
   var totals = Totals {}
   for chunk in manifest.chunks {
     if not @journal.confirmed.has(chunk.hash) { continue }
     if @uploaded.swap_remove(chunk.hash) {
-      totals.sent += chunk.size
+      totals.transferred += chunk.size
     } else {
       totals.skipped += chunk.size
     }

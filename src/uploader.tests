@@ -63,7 +63,7 @@ fn expect_calls_in_order() {
 
 test "a manifest is posted after its chunks, and gives back the file" {
   contents = noise(1, each(0, 1, 5000, 80_000))
-  expect run(described(contents)) == Totals { sent: contents.size }
+  expect run(described(contents)) == Totals { transferred: contents.size }
 
   expect restored() == contents
   expect Server.upload.calls.all(call => 1 <= call.args.batch.size <= 16)
@@ -72,7 +72,8 @@ test "a manifest is posted after its chunks, and gives back the file" {
 }
 
 test "a chunk that's repeated is sent once" {
-  expect run(described(List.filled(10 * 1024, u8(0)))) == Totals { sent: 1024, skipped: 9 * 1024 }
+  expect run(described(List.filled(10 * 1024, u8(0))))
+    == Totals { transferred: 1024, skipped: 9 * 1024 }
   expect Server.upload.calls.map(call => call.args.batch.size) == [1]
   expect restored() == List.filled(10 * 1024, u8(0))
 }
@@ -115,14 +116,14 @@ test "after a lost reply, chunks that arrived aren't sent again" {
   Server.chunks[Hash.of("abc")] = copy "abc".bytes
   Server.find_held.answer_next(:held([]))
   Server.upload.answer_next(:failed(broken()))
-  expect run(listed) == Totals { sent: 3 }
+  expect run(listed) == Totals { transferred: 3 }
   expect Server.upload.calls.size == 1 and restored() == "abc".bytes
 }
 
 test "only the chunks that the server left out are sent again" {
   listed = described(noise(1, 1000))
   Server.upload.answer_next(:stored(listed.chunks[1..].map(chunk => chunk.hash)))
-  expect run(listed) == Totals { sent: 1000 }
+  expect run(listed) == Totals { transferred: 1000 }
   expect batch_sizes() == [listed.chunks.size, 1]
   expect_calls_in_order()
 }
@@ -192,7 +193,7 @@ test "a file that stops partway counts only its confirmed chunks" {
 
   var uploader = Uploader.new(journal.open("journal"))
   expect uploader.back_up(io.open("file"), listed) fails Problem.chunks_failed(_)
-  expect uploader.count(listed) == Totals { sent: listed.chunks[0].size }
+  expect uploader.count(listed) == Totals { transferred: listed.chunks[0].size }
 }
 
 test "whatever fails, the calls are in order and the next run finishes" {
