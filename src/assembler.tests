@@ -1,19 +1,22 @@
 import system { FakeDisk }
-import ./backup_server { Archive }
+import ./backup_server { RestoreApi }
 import ./sample_data { noise }
 
-shared type FakeArchive { chunks: Map<Hash, List<u8>> = Map() }
+shared type FakeServer { chunks: Map<Hash, List<u8>> = Map() }
 
-FakeArchive is Archive {
-  fn list_paths(self, _after: Str) -> Archive.list_paths { panic("only chunks are asked for") }
-  fn get_manifest(self, _path: Str) -> Archive.get_manifest { panic("only chunks are asked for") }
+FakeServer is RestoreApi {
+  fn list_paths(self, _after: Str) -> RestoreApi.list_paths { panic("only chunks are asked for") }
 
-  fn get_chunks(self, hashes: [Hash], _size: Size) -> Archive.get_chunks {
+  fn get_manifest(self, _path: Str) -> RestoreApi.get_manifest {
+    panic("only chunks are asked for")
+  }
+
+  fn get_chunks(self, hashes: [Hash], _size: Size) -> RestoreApi.get_chunks {
     :bytes(hashes.flat_map(hash => @chunks[hash]))
   }
 }
 
-with Archive = FakeArchive {}, Fs, Disk, FileInfo, FileControl = FakeDisk.new()
+with RestoreApi = FakeServer {}, Fs, Disk, FileInfo, FileControl = FakeDisk.new()
 
 fn file_with(contents: [u8]) -> io.File {
   io.save("file", contents)
@@ -23,7 +26,7 @@ fn file_with(contents: [u8]) -> io.File {
 fn backed_up(contents: [u8]) -> Manifest {
   file = file_with(contents)
   listed = manifest.describe(file, "a", 256)
-  for chunk in listed.chunks { Archive.chunks[chunk.hash] = chunk.read_from(file) }
+  for chunk in listed.chunks { RestoreApi.chunks[chunk.hash] = chunk.read_from(file) }
   listed
 }
 
@@ -36,7 +39,9 @@ fn assemble(listed: Manifest, sources: [io.File] = [], average: Average = 256) -
   fetched
 }
 
-fn asked_for() -> List<Hash> { Archive.get_chunks.calls.flat_map(call => call.args.hashes) }
+fn asked_for() -> List<Hash> {
+  RestoreApi.get_chunks.calls.flat_map(call => call.args.hashes)
+}
 
 test "a draft is filled with its file's chunks, in order" {
   listed = backed_up(noise(1, each(0, 1, 20_000)))
@@ -47,8 +52,8 @@ test "a draft is filled with its file's chunks, in order" {
 test "a chunk that repeats is fetched once, in the same batch or a later one" {
   part = noise(1, each(1000, 8000))
   listed = backed_up(concat([part, List.filled(5000, u8(0)), part]))
-  expect assemble(listed) == Archive.chunks.values().sum(bytes => bytes.size) < listed.size
-  expect asked_for() == Archive.chunks.keys()
+  expect assemble(listed) == RestoreApi.chunks.values().sum(bytes => bytes.size) < listed.size
+  expect asked_for() == RestoreApi.chunks.keys()
 }
 
 test "what a source has isn't fetched, whether it has shifted or is cut another way" {
@@ -62,7 +67,7 @@ test "what a source has isn't fetched, whether it has shifted or is cut another 
   )
 
   expect assemble(listed, [file_with(source)]) == fetched
-  expect asked_for().sum(hash => Archive.chunks[hash].size) == fetched
+  expect asked_for().sum(hash => RestoreApi.chunks[hash].size) == fetched
 }
 
 test "a read error in a source, at any time, costs only the chunks near it" {
@@ -76,7 +81,7 @@ test "a read error in a source, at any time, costs only the chunks near it" {
   faults = "error(Disk.{call}, failed(other))"
   fetched = simulate(replay: faults, () => fill(edit unfinished, listed, sources, 256, edit client))
   expect listed.matches(unfinished.file())
-  expect fetched == asked_for().sum(hash => Archive.chunks[hash].size) < 5000
+  expect fetched == asked_for().sum(hash => RestoreApi.chunks[hash].size) < 5000
 }
 
 // Replaces `size` bytes with `added` others.
@@ -94,6 +99,6 @@ test "any source and any chunk size give the right file" (edits: [Edit; 3], aver
   }
 
   fetched = assemble(listed, [file_with(source)], average)
-  expect fetched == Set.of(asked_for()).keys().sum(hash => Archive.chunks[hash].size)
-  expect fetched == asked_for().sum(hash => Archive.chunks[hash].size)
+  expect fetched == Set.of(asked_for()).keys().sum(hash => RestoreApi.chunks[hash].size)
+  expect fetched == asked_for().sum(hash => RestoreApi.chunks[hash].size)
 }

@@ -1,7 +1,7 @@
 // Backs up each file in a folder.
 import io
 import system
-import ./backup_server { Server }
+import ./backup_server { BackupApi }
 import ./chunker { Average }
 import ./journal { Journal }
 import ./manifest { Manifest }
@@ -14,7 +14,7 @@ import ./work_folder
 pub fn run(folder: io.Folder, real_path: Str, average: Average, take journal: Journal) -> Report
     fails io.Error {
   // Each manifest that's posted is that of the file at its path, so no backup is spoiled.
-  claim before Server.post_manifest(posted) { is_true_to_file(posted, folder, average) }
+  claim before BackupApi.post_manifest(posted) { is_true_to_file(posted, folder, average) }
 
   // A write to a file would make `io.holds` false, and so excuse any manifest of it.
   claim never uses files except [files.read, Journal.record, Journal.remember]
@@ -27,7 +27,7 @@ pub fn run(folder: io.Folder, real_path: Str, average: Average, take journal: Jo
   }
 
   // That would also be true of a run that found nothing, or never looked.
-  claim if succeeds and result.is_complete() { Server.post_manifest returned :saved }
+  claim if succeeds and result.is_complete() { BackupApi.post_manifest returned :saved }
   claim if succeeds {
     (list_all returned _) and any io.Folder.list_names(_, path) returned _ { path == "" }
   }
@@ -43,7 +43,7 @@ pub fn run(folder: io.Folder, real_path: Str, average: Average, take journal: Jo
   journal.remember(real_path)
   var uploader = Uploader.new(journal)
   for at, entry in entries {
-    invariant if report.files_done > 0 { Server.post_manifest returned :saved }
+    invariant if report.files_done > 0 { BackupApi.post_manifest returned :saved }
     invariant if not report.has_left_out {
       every earlier in entries[..at] { is_dealt_with(earlier) }
     }
@@ -98,7 +98,7 @@ spec fn is_dealt_with(entry: io.Entry) -> Bool {
 }
 
 spec fn was_saved(name: Str) -> Bool {
-  any Server.post_manifest(posted) returned :saved { posted.path == name }
+  any BackupApi.post_manifest(posted) returned :saved { posted.path == name }
 }
 
 // The manifest was made while the file's size and time stayed the same, and it describes whatever
@@ -121,7 +121,7 @@ fn back_up_file(
   edit uploader: Uploader,
   edit report: Report,
 ) fails Problem {
-  claim before Server.post_manifest(posted) { is_true_to_file(posted, folder, average) }
+  claim before BackupApi.post_manifest(posted) { is_true_to_file(posted, folder, average) }
   claim if succeeds { was_saved(name) }
 
   file = folder.open(name) catch e { fail Problem.file_unreadable(e) }

@@ -12,14 +12,15 @@ import ./manifest { Hash, Manifest, Unchecked }
 
 pub data Upload { hash: Hash, bytes: List<u8> }
 
-pub port Server {
+// The calls that a backup makes.
+pub port BackupApi {
   find_held(hashes: [Hash]) within forever -> held(List<Hash>) | failed(Failure)
   upload(batch: [Upload]) within forever -> stored(List<Hash>) | failed(Failure)
   post_manifest(manifest: Manifest) within forever -> saved | failed(Failure)
 }
 
-// The calls that only read. Their replies are the server's word, and haven't been checked.
-pub port Archive {
+// The calls that a restore makes, which only read. Their replies haven't been checked.
+pub port RestoreApi {
   list_paths(after: Str) within forever -> paths(List<Text>) | failed(Failure)
   get_manifest(path: Str) within forever -> manifest(Unchecked) | failed(Failure)
 
@@ -90,14 +91,14 @@ data Held is Json { held: List<Hash> }
 data Stored is Json { stored: List<Hash> }
 data Saved is Json { saved: Text }
 
-pub HttpServer is Server {
-  fn find_held(edit self, hashes: [Hash]) -> Server.find_held {
+pub HttpServer is BackupApi {
+  fn find_held(edit self, hashes: [Hash]) -> BackupApi.find_held {
     query = json.encode(Query { hashes: copy hashes })
     reply = @post<Held>("/chunks/query", "application/json", query) catch e { return :failed(e) }
     :held(reply.held)
   }
 
-  fn upload(edit self, batch: [Upload]) -> Server.upload {
+  fn upload(edit self, batch: [Upload]) -> BackupApi.upload {
     names = batch.map(upload => "{upload.hash}")
     var parts = List<multipart.Part>()
     for index, upload in batch {
@@ -109,7 +110,7 @@ pub HttpServer is Server {
     :stored(reply.stored)
   }
 
-  fn post_manifest(edit self, manifest: Manifest) -> Server.post_manifest {
+  fn post_manifest(edit self, manifest: Manifest) -> BackupApi.post_manifest {
     body = json.encode(manifest)
     reply = @post<Saved>("/manifests", "application/json", body) catch e { return :failed(e) }
 
@@ -126,19 +127,19 @@ data PageRequest is Json { after: Text }
 data Page is Json { paths: List<Text> }
 data ManifestRequest is Json { path: Text }
 
-pub HttpServer is Archive {
-  fn list_paths(edit self, after: Str) -> Archive.list_paths {
+pub HttpServer is RestoreApi {
+  fn list_paths(edit self, after: Str) -> RestoreApi.list_paths {
     request = json.encode(PageRequest { after })
     reply = @download<Page>("/manifests/list", request) catch e { return :failed(e) }
     :paths(reply.paths)
   }
 
-  fn get_manifest(edit self, path: Str) -> Archive.get_manifest {
+  fn get_manifest(edit self, path: Str) -> RestoreApi.get_manifest {
     request = json.encode(ManifestRequest { path })
     :manifest(@download<Unchecked>("/manifests/get", request) catch e { return :failed(e) })
   }
 
-  fn get_chunks(edit self, hashes: [Hash], size: Size) -> Archive.get_chunks {
+  fn get_chunks(edit self, hashes: [Hash], size: Size) -> RestoreApi.get_chunks {
     query = json.encode(Query { hashes: copy hashes })
     response = @send("/chunks/get", "application/json", query, size) catch e { return :failed(e) }
     if response.truncated { return :failed(unreadable()) }

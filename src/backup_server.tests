@@ -5,7 +5,7 @@ fn new_server() -> HttpServer { HttpServer.new("https://backup.example/ann", non
 test "a query lists hashes, and the reply says which are held" {
   (a, b) = (Hash.of("a"), Hash.of("b"))
   Http.replies = [web.reply(200, "\{\"held\": [\"{b}\"]}")]
-  with Server = new_server() { expect Server.find_held([a, b]) == :held([b]) }
+  with BackupApi = new_server() { expect BackupApi.find_held([a, b]) == :held([b]) }
 
   expect Http.sent[0].url == "https://backup.example/ann/chunks/query"
   expect Http.sent[0].header("content-type") == "application/json"
@@ -16,7 +16,7 @@ test "a batch is a form with a file for each chunk, named by its hash" {
   contents: List<List<u8>> = [[0, 255, '\r', '\n', '-', '-'], [7]]
   batch = contents.map(bytes => Upload { hash: Hash.of(bytes), bytes })
   Http.replies = [web.reply(200, "\{\"stored\": [\"{batch[0].hash}\"]}")]
-  with Server = new_server() { expect Server.upload(batch) == :stored([batch[0].hash]) }
+  with BackupApi = new_server() { expect BackupApi.upload(batch) == :stored([batch[0].hash]) }
 
   form = multipart.read_with_files(Http.sent[0].header("content-type"), Http.sent[0].body)
   expect form.files.map(file => file.content) == contents
@@ -24,10 +24,10 @@ test "a batch is a form with a file for each chunk, named by its hash" {
   expect form.files.all(file => file.header.client_file_name == "{Hash.of(file.content)}")
 }
 
-fn post_empty_file(reply: web.SendResult) -> Server.post_manifest {
+fn post_empty_file(reply: web.SendResult) -> BackupApi.post_manifest {
   Http.replies = [reply]
-  with Server = new_server() {
-    Server.post_manifest(Manifest { path: "a", size: 0, chunks: [] })
+  with BackupApi = new_server() {
+    BackupApi.post_manifest(Manifest { path: "a", size: 0, chunks: [] })
   }
 }
 
@@ -47,7 +47,7 @@ test "failures that may pass are told from those that won't" {
 
 test "a page of the list is asked for by the path before it" {
   Http.replies = [web.reply(200, `{"paths": ["b", "c/d"]}`)]
-  with Archive = new_server() { expect Archive.list_paths("a") == :paths(["b", "c/d"]) }
+  with RestoreApi = new_server() { expect RestoreApi.list_paths("a") == :paths(["b", "c/d"]) }
 
   expect Http.sent[0].url == "https://backup.example/ann/manifests/list"
   expect Http.sent[0].body == `{"after":"a"}`.bytes
@@ -55,14 +55,14 @@ test "a page of the list is asked for by the path before it" {
 
 test "a reply with no list isn't taken for the end of one" {
   Http.replies = [web.reply(200, each("<html>Sign in</html>", "", "\{}", `{"paths": null}`))]
-  with Archive = new_server() { expect Archive.list_paths("") is :failed(:interrupted(_)) }
+  with RestoreApi = new_server() { expect RestoreApi.list_paths("") is :failed(:interrupted(_)) }
 }
 
 test "a manifest is asked for by its path, and may be of any length" {
   padding = " ".repeat(each(0, 17 << 20))
   Http.replies = [web.reply(200, `{"path": "a", "size": -1, "chunks": []}` + padding)]
-  with Archive = new_server() {
-    expect Archive.get_manifest("a") == :manifest(Unchecked { path: "a", size: -1, chunks: [] })
+  with RestoreApi = new_server() {
+    expect RestoreApi.get_manifest("a") == :manifest(Unchecked { path: "a", size: -1, chunks: [] })
   }
 
   expect Http.sent[0].url == "https://backup.example/ann/manifests/get"
@@ -72,10 +72,10 @@ test "a manifest is asked for by its path, and may be of any length" {
 test "chunks come back as bytes, and no more than were expected" {
   (a, b) = (Hash.of("a"), Hash.of("b"))
   Http.replies = [web.reply(200, "ab"), web.reply(200, "abc"), web.reply(404, "no such chunk")]
-  with Archive = new_server() {
-    expect Archive.get_chunks([a, b], 2) == :bytes(['a', 'b'])
-    expect Archive.get_chunks([a, b], 2) is :failed(:interrupted(_))
-    expect Archive.get_chunks([a, b], 2) == :failed(:rejected(404))
+  with RestoreApi = new_server() {
+    expect RestoreApi.get_chunks([a, b], 2) == :bytes(['a', 'b'])
+    expect RestoreApi.get_chunks([a, b], 2) is :failed(:interrupted(_))
+    expect RestoreApi.get_chunks([a, b], 2) == :failed(:rejected(404))
   }
 
   expect Http.sent[0].url == "https://backup.example/ann/chunks/get"

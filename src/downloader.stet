@@ -1,6 +1,6 @@
 // Gets the list of files, their manifests and their chunks from the server. A reply that can't be
 // right is tried again, as one that can't be read is.
-import ./backup_server { Archive, BatchSize, Failure, max_batch_size, new_retries, no_answer }
+import ./backup_server { RestoreApi, BatchSize, Failure, max_batch_size, new_retries, no_answer }
 import ./manifest { Chunk, Hash, Unchecked }
 
 pub type Problem =
@@ -17,7 +17,7 @@ pub fn Problem.reason(self) -> Text {
 pub fn list_paths() -> List<Text> fails Problem {
   // It reads on until the server has no more, and drops no path on the way.
   claim if succeeds {
-    last Archive.list_paths(after) returned :paths(page)
+    last RestoreApi.list_paths(after) returned :paths(page)
       and page.is_empty()
       and after == (result.last() else "")
   }
@@ -38,12 +38,12 @@ pub fn list_paths() -> List<Text> fails Problem {
 
 fn list_page(after: Str) -> List<Text> fails Problem {
   claim if succeeds {
-    last Archive.list_paths(asked) returned :paths(page) and asked == after and page == result
+    last RestoreApi.list_paths(asked) returned :paths(page) and asked == after and page == result
   }
 
   var retries = new_retries()
   loop {
-    failure: Failure = match Archive.list_paths(after) {
+    failure: Failure = match RestoreApi.list_paths(after) {
       :paths(page) if advances(page, after) => return page
       :paths(_) => :interrupted("the server's list doesn't advance")
       :failed(reason) => reason
@@ -66,7 +66,7 @@ pub fn get_manifest(path: Str) -> Unchecked fails Problem {
 
   var retries = new_retries()
   loop {
-    failure: Failure = match Archive.get_manifest(path) {
+    failure: Failure = match RestoreApi.get_manifest(path) {
       :manifest(found) if found.path == path => return found
       :manifest(_) => :interrupted("the server sent another file's manifest")
       :failed(reason) => reason
@@ -91,7 +91,7 @@ pub fn Downloader.get_batch(edit self, wanted: [Chunk]) -> List<List<u8>> fails 
   loop {
     batch = wanted.first_items(@batch_size)
     size = batch.sum(chunk => chunk.size)
-    failure: Failure = match Archive.get_chunks(batch.map(chunk => chunk.hash), size) {
+    failure: Failure = match RestoreApi.get_chunks(batch.map(chunk => chunk.hash), size) {
       :bytes(joined) => if split(joined, batch) is some(parts) {
         @batch_size = min(@batch_size + 1, max_batch_size)
         return parts

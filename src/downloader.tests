@@ -1,4 +1,4 @@
-shared type FakeArchive {
+shared type FakeServer {
   largest_batch: Int = 16,  // The link breaks during a larger one.
 }
 
@@ -9,14 +9,14 @@ fn chunks(count: Size) -> List<Chunk> {
   List.filled_by(count, n => Chunk { hash: Hash.of("{n}"), offset: 0, size: "{n}".size })
 }
 
-FakeArchive is Archive {
-  fn list_paths(self, after: Str) -> Archive.list_paths {
+FakeServer is RestoreApi {
+  fn list_paths(self, after: Str) -> RestoreApi.list_paths {
     :paths(copy stored_paths.filter(path => path > after).first_items(2))
   }
 
-  fn get_manifest(self, path: Str) -> Archive.get_manifest { :manifest(empty_file(path)) }
+  fn get_manifest(self, path: Str) -> RestoreApi.get_manifest { :manifest(empty_file(path)) }
 
-  fn get_chunks(self, hashes: [Hash], _size: Size) -> Archive.get_chunks {
+  fn get_chunks(self, hashes: [Hash], _size: Size) -> RestoreApi.get_chunks {
     if hashes.size > @largest_batch { return :failed(broken()) }
 
     var joined = List<u8>()
@@ -29,7 +29,7 @@ FakeArchive is Archive {
   }
 }
 
-with Archive = FakeArchive {}
+with RestoreApi = FakeServer {}
 
 fn empty_file(path: Str) -> Unchecked { Unchecked { path, size: 0, chunks: [] } }
 fn broken() -> Failure { :interrupted("the link broke") }
@@ -44,45 +44,45 @@ fn get_all(count: Size) {
 }
 
 fn batch_sizes() -> List<Int> {
-  Archive.get_chunks.calls.map(call => Int(call.args.hashes.size))
+  RestoreApi.get_chunks.calls.map(call => Int(call.args.hashes.size))
 }
 
 test "the list is read a page at a time, until one is empty" {
   expect list_paths() == stored_paths
-  expect Archive.list_paths.calls.map(call => copy call.args.after) == ["", "a.b", "z", "é"]
+  expect RestoreApi.list_paths.calls.map(call => copy call.args.after) == ["", "a.b", "z", "é"]
 }
 
 test "a page that doesn't advance is asked for again" {
-  Archive.list_paths.answer_next(:paths(["a", "a.b"]))
+  RestoreApi.list_paths.answer_next(:paths(["a", "a.b"]))
   page: List<Text> = each(["a.b"], ["a", "z"], ["z", "z"], ["z", "a/b"], [""])
-  Archive.list_paths.answer_next(:paths(page))
+  RestoreApi.list_paths.answer_next(:paths(page))
   expect list_paths() == stored_paths
 }
 
 test "another path's manifest is asked for again" {
-  Archive.get_manifest.answer_next(:manifest(empty_file("b")))
+  RestoreApi.get_manifest.answer_next(:manifest(empty_file("b")))
   expect get_manifest("a") == empty_file("a")
 }
 
 test "a page, a manifest and a batch each have ten tries" {
   failure = each(broken(), :busy)
   for _ in 0..19 {
-    Archive.list_paths.answer_next(:failed(failure))
-    Archive.get_manifest.answer_next(:failed(failure))
-    Archive.get_chunks.answer_next(:failed(failure))
+    RestoreApi.list_paths.answer_next(:failed(failure))
+    RestoreApi.get_manifest.answer_next(:failed(failure))
+    RestoreApi.get_chunks.answer_next(:failed(failure))
   }
 
-  expect list_paths() fails Problem.stuck(failure) and Archive.list_paths.calls.size == 10
-  expect get_manifest("a") fails Problem.stuck(failure) and Archive.get_manifest.calls.size == 10
-  expect get_all(20) fails Problem.stuck(failure) and Archive.get_chunks.calls.size == 10
+  expect list_paths() fails Problem.stuck(failure) and RestoreApi.list_paths.calls.size == 10
+  expect get_manifest("a") fails Problem.stuck(failure) and RestoreApi.get_manifest.calls.size == 10
+  expect get_all(20) fails Problem.stuck(failure) and RestoreApi.get_chunks.calls.size == 10
   expect list_paths() succeeds and get_manifest("a") succeeds and get_all(20) succeeds
 }
 
 test "a refusal isn't tried again" {
   refusal: Failure = each(:rejected(each(401, 404, 413)), :unusable("a bad certificate"))
-  Archive.list_paths.answer_next(:failed(refusal))
-  Archive.get_manifest.answer_next(:failed(refusal))
-  Archive.get_chunks.answer_next(:failed(refusal))
+  RestoreApi.list_paths.answer_next(:failed(refusal))
+  RestoreApi.get_manifest.answer_next(:failed(refusal))
+  RestoreApi.get_chunks.answer_next(:failed(refusal))
 
   expect list_paths() fails Problem.refused(refusal)
   expect get_manifest("a") fails Problem.refused(refusal)
@@ -95,25 +95,25 @@ test "chunks come sixteen at a time" {
 }
 
 test "chunks that are wrong, out of order, cut short or too long are asked for again" {
-  Archive.get_chunks.answer_next(:bytes(copy each("013", "021", "01", "", "0123").bytes))
+  RestoreApi.get_chunks.answer_next(:bytes(copy each("013", "021", "01", "", "0123").bytes))
   get_all(3)
   expect batch_sizes() == [3, 1, 2]
 }
 
 test "a batch that breaks or is too large is halved, and batches then grow back" {
-  Archive.get_chunks.answer_next(each(:failed(broken()), :failed(:rejected(413)), :timed_out))
+  RestoreApi.get_chunks.answer_next(each(:failed(broken()), :failed(:rejected(413)), :timed_out))
   get_all(27)
   expect batch_sizes() == [16, 8, 9, 10]
 }
 
 test "a busy server is asked for the same batch later" {
-  Archive.get_chunks.answer_next(:failed(:busy))
+  RestoreApi.get_chunks.answer_next(:failed(:busy))
   get_all(16)
   expect batch_sizes() == [16, 16]
 }
 
 test "a link that breaks during any batch of two still brings every chunk" {
-  Archive.largest_batch = 1
+  RestoreApi.largest_batch = 1
   get_all(40)
   expect batch_sizes()[..7] == [16, 8, 4, 2, 1, 2, 1]
 }

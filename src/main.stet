@@ -13,7 +13,7 @@ import tasks
 import unix { FileInfo }
 import web
 import ./backup
-import ./backup_server { Archive, HttpServer, Rate, Server }
+import ./backup_server { RestoreApi, HttpServer, Rate, BackupApi }
 import ./chunker { Average }
 import ./journal { Journal }
 import ./manifest { Hash }
@@ -51,11 +51,11 @@ Options is cli.Cli {
 }
 
 // Nothing else can upload or add to the journal, so `back_up`'s claims cover every call.
-claim never uses Server except [Uploader.back_up]
+claim never uses BackupApi except [Uploader.back_up]
 claim never uses Journal.record except [Uploader.back_up]
 
 // Every request is one of these ports' calls, and so waits for its turn.
-claim never uses network except [Server, Archive]
+claim never uses network except [BackupApi, RestoreApi]
 
 // A backup is only of the folder that the journal has, if it has one, unless the user gave --moved.
 claim before backup.run(folder, path, _, journal) {
@@ -138,7 +138,7 @@ fn run_backup(options: Options, source: Path) -> Report {
   }
 
   wait_for_turn(options.rate)
-  with Server = take server { backup.run(folder, path, options.chunk_size, journal) }
+  with BackupApi = take server { backup.run(folder, path, options.chunk_size, journal) }
 }
 
 // Fails only if the run can't begin.

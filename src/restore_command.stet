@@ -21,5 +21,5 @@ fn run_restore(options: Options, destination: Path) -> Report {
   }
 
   wait_for_turn(options.rate)
-  with Archive = take server { restore.run(folder, request) }
+  with RestoreApi = take server { restore.run(folder, request) }
 }

@@ -1,7 +1,7 @@
 // Gets one file at a time onto the server: first the chunks that it lacks, and then the manifest.
 import io
 import ./backup_server {
-  BatchSize, Failure, Server, Upload, max_batch_size, new_retries, no_answer,
+  BatchSize, Failure, BackupApi, Upload, max_batch_size, new_retries, no_answer,
 }
 import ./journal { Journal }
 import ./manifest { Chunk, Hash, Manifest }
@@ -28,19 +28,19 @@ pub fn Uploader.new(take journal: Journal) -> Uploader { Uploader { journal } }
 
 pub fn Uploader.back_up(edit self, file: io.File, manifest: Manifest) fails Problem {
   // A chunk that the journal has is never sent, whether an earlier run recorded it or this one.
-  claim before Server.upload(batch) {
+  claim before BackupApi.upload(batch) {
     every upload in batch {
       not (old @journal.confirmed).has(upload.hash) and not was_recorded(upload.hash)
     }
   }
 
   // No chunk is sent under another's name.
-  claim before Server.upload(batch) {
+  claim before BackupApi.upload(batch) {
     every upload in batch { Hash.of(upload.bytes) == upload.hash }
   }
 
   // A manifest is posted only after the server has confirmed all its chunks, in any run.
-  claim before Server.post_manifest(posted) {
+  claim before BackupApi.post_manifest(posted) {
     posted == manifest and every chunk in manifest.chunks {
       (old @journal.confirmed).has(chunk.hash) or was_confirmed_by_server(chunk.hash)
     }
@@ -51,7 +51,7 @@ pub fn Uploader.back_up(edit self, file: io.File, manifest: Manifest) fails Prob
     every hash in hashes { was_confirmed_by_server(hash) }
   }
 
-  claim succeeds == (Server.post_manifest(manifest) returned :saved)
+  claim succeeds == (BackupApi.post_manifest(manifest) returned :saved)
 
   missing = @unconfirmed(manifest.chunks)
   var done: Size = 0
@@ -82,8 +82,8 @@ spec fn was_recorded(hash: Hash) -> Bool {
 }
 
 spec fn was_confirmed_by_server(hash: Hash) -> Bool {
-  (any Server.find_held returned :held(held) { held.has(hash) })
-    or (any Server.upload returned :stored(stored) { stored.has(hash) })
+  (any BackupApi.find_held returned :held(held) { held.has(hash) })
+    or (any BackupApi.upload returned :stored(stored) { stored.has(hash) })
 }
 
 // Counts the file's confirmed chunks, even if `back_up` failed partway. A chunk counts as sent
@@ -121,7 +121,7 @@ fn Uploader.unconfirmed(self, chunks: [Chunk]) -> List<Chunk> {
 }
 
 fn Uploader.confirm_all(edit self, file: io.File, chunks: [Chunk]) fails Problem {
-  claim before Server.upload(batch) {
+  claim before BackupApi.upload(batch) {
     every upload in batch {
       not (old @journal.confirmed).has(upload.hash) and not was_recorded(upload.hash)
     }
@@ -161,7 +161,7 @@ type Outcome = done | failed(Failure)
 
 fn Uploader.ask(edit self, chunks: [Chunk]) -> Outcome fails Problem {
   hashes = chunks.map(chunk => chunk.hash)
-  match Server.find_held(hashes) {
+  match BackupApi.find_held(hashes) {
     :held(held) => @record(hashes.filter(hash => held.has(hash)))
     :failed(failure) => return :failed(failure)
     :timed_out | :canceled | :malformed => return :failed(no_answer())
@@ -194,7 +194,7 @@ fn Uploader.send(edit self, file: io.File, chunks: [Chunk]) -> Outcome fails Pro
 fn Uploader.upload(edit self, batch: [Upload]) -> Outcome fails Problem {
   hashes = batch.map(upload => upload.hash)
   @uploaded.extend(hashes)
-  stored = match Server.upload(batch) {
+  stored = match BackupApi.upload(batch) {
     :stored(reply) => reply
     :failed(failure) => return :failed(failure)
     :timed_out | :canceled | :malformed => return :failed(no_answer())
@@ -214,7 +214,7 @@ fn Uploader.record(edit self, hashes: [Hash]) fails Problem {
 fn post(manifest: Manifest) fails Problem {
   var retries = new_retries()
   loop {
-    failure = match Server.post_manifest(manifest) {
+    failure = match BackupApi.post_manifest(manifest) {
       :saved => return
       :failed(reason) => reason
       :timed_out | :canceled | :malformed => no_answer()
