@@ -5,6 +5,7 @@ import ./chunker { Average }
 import ./downloader { Downloader }
 import ./draft { Draft }
 import ./manifest { Chunk, Hash, Manifest }
+import ./retry { GaveUp }
 
 // Where a chunk can be read.
 type Place = in_draft(offset: Size) | in_source(index: Size, offset: Size)
@@ -17,7 +18,7 @@ pub fn fill(
   sources: [io.File],
   average: Average,
   edit downloader: Downloader,
-) -> Size fails io.Error | downloader.Problem {
+) -> Size fails io.Error | GaveUp {
   wanted = listed.chunks[draft.chunks_kept..]
   var places = find_in(sources, wanted, average)
   for chunk in listed.chunks[..draft.chunks_kept] { places[chunk.hash] = :in_draft(chunk.offset) }

@@ -1,6 +1,4 @@
-// The calls to the backup server. Each is tried once, since what's worth sending again depends on
-// what the server has by then.
-import backoff { Backoff }
+// The calls to the backup server, and how they're made over HTTP. Each is tried only once here.
 import json { Json }
 import multipart
 import rate_limit
@@ -45,16 +43,6 @@ pub fn Failure.reason(self) -> Text {
 }
 
 pub fn no_answer() -> Failure { :interrupted("the server didn't answer") }
-
-// Chunks or a manifest are given up on after this many failed calls with no progress between them.
-const max_attempts = 10
-
-pub fn new_retries() -> Backoff { Backoff.new(max_attempts, first_delay: 1s, max_delay: 1m) }
-
-pub const max_batch_size = 16
-
-// Chunks in one request.
-pub type BatchSize = Int where 1 <= it <= max_batch_size
 
 // Requests in a minute.
 pub type Rate = Int where 1 <= it <= 60_000

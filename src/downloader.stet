@@ -1,20 +1,11 @@
 // Gets the list of files, their manifests and their chunks from the server. A reply that can't be
 // right is tried again, as one that can't be read is.
-import ./backup_server { RestoreApi, BatchSize, Failure, max_batch_size, new_retries, no_answer }
+import ./backup_server { Failure, RestoreApi, no_answer }
 import ./manifest { Chunk, Hash, Unchecked }
-
-pub type Problem =
-  | refused(Failure)      // It's no use trying again.
-  | stuck(last: Failure)  // It has used up its tries.
-
-pub fn Problem.reason(self) -> Text {
-  match self {
-    :refused(failure) | :stuck(failure) => failure.reason()
-  }
-}
+import ./retry { BatchLimit, GaveUp }
 
 // Returns every path that has a manifest, in byte order.
-pub fn list_paths() -> List<Text> fails Problem {
+pub fn list_paths() -> List<Text> fails GaveUp {
   // It reads on until the server has no more, and drops no path on the way.
   claim if succeeds {
     last RestoreApi.list_paths(after) returned :paths(page)
@@ -36,23 +27,17 @@ pub fn list_paths() -> List<Text> fails Problem {
   }
 }
 
-fn list_page(after: Str) -> List<Text> fails Problem {
+fn list_page(after: Str) -> List<Text> fails GaveUp {
   claim if succeeds {
     last RestoreApi.list_paths(asked) returned :paths(page) and asked == after and page == result
   }
 
-  var retries = new_retries()
-  loop {
-    failure: Failure = match RestoreApi.list_paths(after) {
-      :paths(page) if advances(page, after) => return page
-      :paths(_) => :interrupted("the server's list doesn't advance")
-      :failed(reason) => reason
-      :timed_out | :canceled | :malformed => no_answer()
-    }
-
-    if not failure.is_temporary() { fail Problem.refused(failure) }
-    if not retries.wait() { fail Problem.stuck(failure) }
-  }
+  retry.keep_trying(() => match RestoreApi.list_paths(after) {
+    :paths(page) if advances(page, after) => page
+    :paths(_) => fail Failure.interrupted("the server's list doesn't advance")
+    :failed(failure) => fail failure
+    :timed_out | :canceled | :malformed => fail no_answer()
+  })
 }
 
 fn advances(page: [Text], after: Str) -> Bool {
@@ -61,51 +46,46 @@ fn advances(page: [Text], after: Str) -> Bool {
   }
 }
 
-pub fn get_manifest(path: Str) -> Unchecked fails Problem {
+pub fn get_manifest(path: Str) -> Unchecked fails GaveUp {
   claim if succeeds { result.path == path }
 
-  var retries = new_retries()
-  loop {
-    failure: Failure = match RestoreApi.get_manifest(path) {
-      :manifest(found) if found.path == path => return found
-      :manifest(_) => :interrupted("the server sent another file's manifest")
-      :failed(reason) => reason
-      :timed_out | :canceled | :malformed => no_answer()
-    }
-
-    if not failure.is_temporary() { fail Problem.refused(failure) }
-    if not retries.wait() { fail Problem.stuck(failure) }
-  }
+  retry.keep_trying(() => match RestoreApi.get_manifest(path) {
+    :manifest(found) if found.path == path => found
+    :manifest(_) => fail Failure.interrupted("the server sent another file's manifest")
+    :failed(failure) => fail failure
+    :timed_out | :canceled | :malformed => fail no_answer()
+  })
 }
 
-pub unique type Downloader { batch_size: BatchSize = max_batch_size }
+pub unique type Downloader { batch_limit: BatchLimit }
 
-pub fn Downloader.new() -> Downloader { Downloader {} }
+pub fn Downloader.new() -> Downloader { Downloader { batch_limit: BatchLimit.new() } }
 
-// Returns the bytes of the first few chunks, as many as one request brought. Batches shrink after a
-// failure and slowly grow back, so that a link that breaks after every few chunks makes progress.
-pub fn Downloader.get_batch(edit self, wanted: [Chunk]) -> List<List<u8>> fails Problem {
+// Returns the bytes of the first few chunks, as many as one request brought.
+pub fn Downloader.get_batch(edit self, wanted: [Chunk]) -> List<List<u8>> fails GaveUp {
   require not wanted.is_empty()
 
-  var retries = new_retries()
-  loop {
-    batch = wanted.first_items(@batch_size)
-    size = batch.sum(chunk => chunk.size)
-    failure: Failure = match RestoreApi.get_chunks(batch.map(chunk => chunk.hash), size) {
-      :bytes(joined) => if split(joined, batch) is some(parts) {
-        @batch_size = min(@batch_size + 1, max_batch_size)
-        return parts
-      } else {
-        :interrupted("the server sent a wrong chunk")
-      }
-      :failed(reason) => reason
-      :timed_out | :canceled | :malformed => no_answer()
+  retry.keep_trying(() => {
+    batch = wanted.first_items(@batch_limit.size)
+    parts = get_chunks(batch) catch failure {
+      @batch_limit.note_failure(failure, batch.size)
+
+      // That refusal may pass, now that the batch has been halved.
+      if failure is :rejected(413) and batch.size > 1 { fail Failure.interrupted(failure.reason()) }
+      fail failure
     }
 
-    is_too_large = failure is :rejected(413) and batch.size > 1
-    if not (failure.is_temporary() or is_too_large) { fail Problem.refused(failure) }
-    if failure is not :busy { @batch_size = max(batch.size / 2, 1) }
-    if not retries.wait() { fail Problem.stuck(failure) }
+    @batch_limit.note_success()
+    parts
+  })
+}
+
+fn get_chunks(batch: [Chunk]) -> List<List<u8>> fails Failure {
+  match RestoreApi.get_chunks(batch.map(chunk => chunk.hash), batch.sum(chunk => chunk.size)) {
+    :bytes(joined) =>
+      split(joined, batch) else fail Failure.interrupted("the server sent a wrong chunk")
+    :failed(failure) => fail failure
+    :timed_out | :canceled | :malformed => fail no_answer()
   }
 }
 

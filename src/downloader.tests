@@ -72,9 +72,9 @@ test "a page, a manifest and a batch each have ten tries" {
     RestoreApi.get_chunks.answer_next(:failed(failure))
   }
 
-  expect list_paths() fails Problem.stuck(failure) and RestoreApi.list_paths.calls.size == 10
-  expect get_manifest("a") fails Problem.stuck(failure) and RestoreApi.get_manifest.calls.size == 10
-  expect get_all(20) fails Problem.stuck(failure) and RestoreApi.get_chunks.calls.size == 10
+  expect list_paths() fails GaveUp.stuck(failure) and RestoreApi.list_paths.calls.size == 10
+  expect get_manifest("a") fails GaveUp.stuck(failure) and RestoreApi.get_manifest.calls.size == 10
+  expect get_all(20) fails GaveUp.stuck(failure) and RestoreApi.get_chunks.calls.size == 10
   expect list_paths() succeeds and get_manifest("a") succeeds and get_all(20) succeeds
 }
 
@@ -84,9 +84,9 @@ test "a refusal isn't tried again" {
   RestoreApi.get_manifest.answer_next(:failed(refusal))
   RestoreApi.get_chunks.answer_next(:failed(refusal))
 
-  expect list_paths() fails Problem.refused(refusal)
-  expect get_manifest("a") fails Problem.refused(refusal)
-  expect get_all(1) fails Problem.refused(refusal)
+  expect list_paths() fails GaveUp.refused(refusal)
+  expect get_manifest("a") fails GaveUp.refused(refusal)
+  expect get_all(1) fails GaveUp.refused(refusal)
 }
 
 test "chunks come sixteen at a time" {
@@ -104,6 +104,13 @@ test "a batch that breaks or is too large is halved, and batches then grow back"
   RestoreApi.get_chunks.answer_next(each(:failed(broken()), :failed(:rejected(413)), :timed_out))
   get_all(27)
   expect batch_sizes() == [16, 8, 9, 10]
+}
+
+test "a lost chunk doesn't make the next file's batches smaller" {
+  var downloader = Downloader.new()
+  RestoreApi.get_chunks.answer_next(:failed(:rejected(404)))
+  expect downloader.get_batch(chunks(16)) fails GaveUp.refused(_)
+  expect downloader.get_batch(chunks(16)).size == 16
 }
 
 test "a busy server is asked for the same batch later" {

@@ -10,6 +10,7 @@ import ./judge { Judge, Obstacle, OldFile }
 import ./keeper { Keeper, NotKept }
 import ./manifest { Flaw, Hash, Manifest }
 import ./report { Report, Totals }
+import ./retry { GaveUp }
 import ./spellings
 import ./work_folder
 
@@ -100,7 +101,7 @@ pub fn run(folder: io.Folder, request: Request) -> Report {
         Flaw(flaw) => report.leave_out(path, flaw.message)
         NotKept(not_kept) => report.leave_out(path, not_kept.message())
         io.Error(error) => report.leave_out(path, "{error.reason}")
-        downloader.Problem(problem) => report_problem(edit report, path, problem)
+        GaveUp(problem) => report_problem(edit report, path, problem)
       }
 
       if report.has_stopped() { return report }
@@ -246,17 +247,15 @@ fn Restorer.download(
   (unfinished, Totals { transferred: fetched, skipped: listed.size - fetched })
 }
 
-fn report_problem(edit report: Report, path: Str, problem: downloader.Problem) {
+fn report_problem(edit report: Report, path: Str, problem: GaveUp) {
   if not is_only_about_file(problem) { return report.stop(explain(problem)) }
 
   report.leave_out(path, explain(problem))
   if problem is :stuck(_) { report.count_stuck_file() }
 }
 
-fn is_only_about_file(problem: downloader.Problem) -> Bool {
-  problem is :stuck(_) | :refused(:rejected(404))
-}
+fn is_only_about_file(problem: GaveUp) -> Bool { problem is :stuck(_) | :refused(:rejected(404)) }
 
-fn explain(problem: downloader.Problem) -> LogLine { system.unquoted_line(problem.reason()) }
+fn explain(problem: GaveUp) -> LogLine { system.unquoted_line(problem.reason()) }
 
 fn warn_of_leftover(error: io.Error) { Log.line("chunkup: unfinished work may be left: {error}") }

@@ -1,11 +1,10 @@
 // Gets one file at a time onto the server: first the chunks that it lacks, and then the manifest.
 import io
-import ./backup_server {
-  BatchSize, Failure, BackupApi, Upload, max_batch_size, new_retries, no_answer,
-}
+import ./backup_server { BackupApi, Failure, Upload, no_answer }
 import ./journal { Journal }
 import ./manifest { Chunk, Hash, Manifest }
 import ./report { Totals }
+import ./retry { BatchLimit }
 
 const max_query_size = 256
 
@@ -20,7 +19,7 @@ pub type Problem =
 
 pub unique type Uploader {
   journal: Journal,
-  batch_size: BatchSize = max_batch_size,
+  batch_limit: BatchLimit = BatchLimit.new(),
   uploaded: Set<Hash> = Set(),  // The chunks that this run has sent, and hasn't yet counted.
 }
 
@@ -64,8 +63,12 @@ pub fn Uploader.back_up(edit self, file: io.File, manifest: Manifest) fails Prob
     done = end
   }
 
-  post(manifest) catch :manifest_failed(:rejected(409)) {
-    fail Problem.chunks_lost(@journal.name())
+  post(manifest) catch gave_up {
+    match gave_up {
+      :refused(:rejected(409)) => fail Problem.chunks_lost(@journal.name())
+      :refused(failure) => fail Problem.manifest_failed(failure)
+      :stuck(failure) => fail Problem.manifest_stuck(failure)
+    }
   }
 }
 
@@ -120,6 +123,7 @@ fn Uploader.unconfirmed(self, chunks: [Chunk]) -> List<Chunk> {
   found
 }
 
+// This has its own loop, since what's worth sending again depends on what the server has by then.
 fn Uploader.confirm_all(edit self, file: io.File, chunks: [Chunk]) fails Problem {
   claim before BackupApi.upload(batch) {
     every upload in batch {
@@ -132,7 +136,7 @@ fn Uploader.confirm_all(edit self, file: io.File, chunks: [Chunk]) fails Problem
     every chunk in chunks { @journal.confirmed.has(chunk.hash) }
   }
 
-  var retries = new_retries(), should_ask = true
+  var retries = retry.new_backoff(), should_ask = true
   loop {
     invariant is_up_to_date(@journal.confirmed, old @journal.confirmed)
 
@@ -140,7 +144,12 @@ fn Uploader.confirm_all(edit self, file: io.File, chunks: [Chunk]) fails Problem
     if missing.is_empty() { return }
 
     confirmed_before = @journal.confirmed.size
-    outcome = if should_ask { @ask(missing) } else { @send(file, missing.first_items(@batch_size)) }
+    outcome = if should_ask {
+      @ask(missing)
+    } else {
+      @send(file, missing.first_items(@batch_limit.size))
+    }
+
     if @journal.confirmed.size > confirmed_before { retries.reset() }
 
     :failed(failure) = outcome else {
@@ -170,8 +179,6 @@ fn Uploader.ask(edit self, chunks: [Chunk]) -> Outcome fails Problem {
   :done
 }
 
-// Batches shrink after a failure and slowly grow back, so that a link that breaks after every few
-// chunks still makes progress.
 fn Uploader.send(edit self, file: io.File, chunks: [Chunk]) -> Outcome fails Problem {
   var batch = List<Upload>()
   for chunk in chunks {
@@ -181,10 +188,9 @@ fn Uploader.send(edit self, file: io.File, chunks: [Chunk]) -> Outcome fails Pro
 
   outcome = @upload(batch)
   match outcome {
-    :done => @batch_size = min(@batch_size + 1, max_batch_size)
-    :failed(:busy) => {}
+    :done => @batch_limit.note_success()
     :failed(:rejected(413)) if chunks is [only] => fail Problem.chunk_too_large(only.size)
-    :failed(_) => @batch_size = max(batch.size / 2, 1)
+    :failed(failure) => @batch_limit.note_failure(failure, batch.size)
   }
 
   outcome
@@ -211,16 +217,10 @@ fn Uploader.record(edit self, hashes: [Hash]) fails Problem {
 }
 
 // Posting a manifest twice does no harm, so it's simply sent again.
-fn post(manifest: Manifest) fails Problem {
-  var retries = new_retries()
-  loop {
-    failure = match BackupApi.post_manifest(manifest) {
-      :saved => return
-      :failed(reason) => reason
-      :timed_out | :canceled | :malformed => no_answer()
-    }
-
-    if not failure.is_temporary() { fail Problem.manifest_failed(failure) }
-    if not retries.wait() { fail Problem.manifest_stuck(failure) }
-  }
+fn post(manifest: Manifest) fails retry.GaveUp {
+  retry.keep_trying(() => match BackupApi.post_manifest(manifest) {
+    :saved => {}
+    :failed(failure) => fail failure
+    :timed_out | :canceled | :malformed => fail no_answer()
+  })
 }
