@@ -1,7 +1,8 @@
 // Fills a draft with a manifest's chunks, in order, and downloads only those that aren't at hand.
-// One that gives a read error, whose reason is `other`, isn't at hand.
+// One that gives a read error isn't at hand.
 import io
 import ./chunker { Average }
+import ./disk
 import ./downloader { Downloader }
 import ./draft { Draft }
 import ./manifest { Chunk, Hash, Manifest }
@@ -31,7 +32,8 @@ pub fn fill(
       some(:in_draft(offset)) => Chunk { ..chunk, offset }.read_from(draft.file())
       some(:in_source(index, offset)) => {
         // A failing sector may be read once, and not again.
-        Chunk { ..chunk, offset }.read_from(sources[index]) catch io.Error { reason: :other, .. } {
+        found = Chunk { ..chunk, offset }
+        found.read_from(sources[index]) catch io.Error { reason: disk.read_error, .. } {
           fetched += chunk.size
           fetch([chunk], edit draft, edit downloader)[0]
         }
@@ -70,7 +72,7 @@ fn find_in(sources: [io.File], wanted: [Chunk], average: Average) -> Map<Hash, P
     // grown.
     for chunk in wanted {
       if places.has(chunk.hash) { continue }
-      is_there = chunk.is_in(source) catch io.Error { reason: :other, .. } { false }
+      is_there = chunk.is_in(source) catch io.Error { reason: disk.read_error, .. } { false }
       if is_there { places[chunk.hash] = :in_source(index, chunk.offset) }
     }
   }
@@ -94,7 +96,7 @@ fn readable_chunks(file: io.File, average: Average) -> List<Chunk> {
       }
 
       break
-    } catch io.Error { reason: :other, .. } {
+    } catch io.Error { reason: disk.read_error, .. } {
       offset += chunker.max_size(average)
     }
   }

@@ -1,6 +1,7 @@
 // Removes a restore's unfinished work, once it's of no more use. Work that another run has locked
 // always stays.
 import io
+import ./disk
 import ./manifest { Hash, Manifest }
 import ./spellings
 import ./work_folder
@@ -10,7 +11,7 @@ pub fn after_restored_file(folder: io.Folder, path: Str) fails io.Error {
   remove_if(folder, work_folder.path_for(path), _ => true)
 
   // A run that was cut short may have removed it, or named the file, and not have synced that.
-  folder.sync(path[..path.find_last('/') else 0])
+  folder.sync(disk.parent_of(path))
 }
 
 // Leaves the next run all work on this file that isn't empty. But if it has filled the disk, what

@@ -2,6 +2,7 @@
 // whole. Until then it's in the file's work folder, where it stays if the run is cut short.
 import file_details
 import io
+import ./disk
 import ./keeper { Keeper, NotKept }
 import ./manifest { Hash, Manifest }
 import ./work_folder
@@ -29,8 +30,9 @@ pub fn open(folder: io.Folder, listed: Manifest, address: Hash) -> Draft fails i
   names = work_folder.draft_names(address, listed, work.list_names())
   for name in names.earlier {
     // A draft with a read error is left as it is, so that the next one can have the rest of it.
-    (log, chunks_kept) = carry_on(work, name, listed) catch io.Error { reason: :other, .. } {
-      continue
+    (log, chunks_kept) = carry_on(work, name, listed) catch error {
+      if error.reason is disk.read_error { continue }
+      fail error
     }
 
     return Draft { work, lock, name, log, chunks_kept }
@@ -60,7 +62,7 @@ pub fn Draft.open_others(self) -> List<io.File> fails io.Error {
   var files = List<io.File>()
   for name in @work.list_names() {
     if name == @name { continue }
-    files.push(@work.open(name) catch io.Error { reason: :other, .. } { continue })
+    files.push(@work.open(name) catch io.Error { reason: disk.read_error, .. } { continue })
   }
 
   files

@@ -1,6 +1,7 @@
 // Decides whether a restore replaces what's at a file's path. It changes nothing itself.
 import file_details
 import io
+import ./disk
 import ./downloader
 import ./keeper { Keeper }
 import ./manifest { Manifest }
@@ -55,7 +56,10 @@ pub fn Judge.examine(self, folder: io.Folder, listed: Manifest) -> Verdict {
 
 // Returns none if the file is right.
 fn find_fault(file: io.File, listed: Manifest) -> Obstacle? {
-  is_right = listed.matches(file) catch io.Error { reason: :other, .. } { return :unreadable }
+  is_right = listed.matches(file) catch io.Error { reason: disk.read_error, .. } {
+    return :unreadable
+  }
+
   if is_right { none } else { :differs }
 }
 

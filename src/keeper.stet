@@ -3,6 +3,7 @@
 import file_details
 import io
 import system { FsError }
+import ./disk
 import ./work_folder
 
 // The old file can't be kept, so it mustn't be replaced.
@@ -113,7 +114,7 @@ fn link(folder: io.Folder, path: Str, name: Str) -> Bool fails io.Error {
   }
 
   folder.sync(name)
-  folder.sync(path[..path.find_last('/') else 0])
+  folder.sync(disk.parent_of(path))
   true
 }
 

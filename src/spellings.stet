@@ -2,6 +2,7 @@
 // which of them might be, and the disk says which are.
 import io
 import unicode
+import ./disk
 
 // Paths that may be one name have the same key. FAT also ignores the dots at the end of a name.
 pub fn key(path: Str) -> Text {
@@ -26,19 +27,13 @@ pub fn Spellings.others(self, folder: io.Folder, path: Str) -> List<Text> fails 
 
 // Hard links lead to one file too, but they're in two folders, or their folder lists them both.
 fn is_same_name(folder: io.Folder, path: Str, other: Str) -> Bool fails io.Error {
-  ((parent, name), (other_parent, other_name)) = (split(path), split(other))
-  if not is_same_file(folder, path, other) or not is_same_file(folder, parent, other_parent) {
-    return false
-  }
+  if not is_same_file(folder, path, other) { return false }
+  if not is_same_file(folder, disk.parent_of(path), disk.parent_of(other)) { return false }
 
+  (name, other_name) = (disk.name_of(path), disk.name_of(other))
   if name == other_name { return true }
-  names = folder.list_names(parent)
+  names = folder.list_names(disk.parent_of(path))
   not (names.has(name) and names.has(other_name))
-}
-
-fn split(path: Str) -> (Str, Str) {
-  (parent, some(name)) = path.cut_last('/') else return ("", path)
-  (parent, name)
 }
 
 fn is_same_file(folder: io.Folder, path: Str, other: Str) -> Bool fails io.Error {

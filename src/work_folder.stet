@@ -13,6 +13,7 @@
 //
 // Any of them stays if a run is cut short, so there may be several of each.
 import json
+import ./disk
 import ./manifest { Hash, Manifest }
 
 const prefix = ".chunkup-unfinished-"
@@ -20,14 +21,13 @@ const prefix = ".chunkup-unfinished-"
 // Returns the path of the work folder for the file at `path`. It's named by a hash, since the
 // file's own name may already be as long as the disk allows.
 pub fn path_for(path: Str) -> Text {
-  (parent, some(name)) = path.cut_last('/') else return "{prefix}{Hash.of(path)}"
-  "{parent}/{prefix}{Hash.of(name)}"
+  name = disk.name_of(path)
+  "{path.trim_suffix(name)}{prefix}{Hash.of(name)}"
 }
 
 // Returns true if a folder at this path is a work folder.
 pub fn is_at(path: Str) -> Bool {
-  (first, last) = path.cut_last('/')
-  (last else first).strip_prefix(prefix) is some(rest) and Hash.read(rest) is not none
+  disk.name_of(path).strip_prefix(prefix) is some(rest) and Hash.read(rest) is not none
 }
 
 pub data DraftNames {
