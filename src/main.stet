@@ -149,7 +149,7 @@ fn run(options: Options) -> Report {
   run_backup(options, source.path())
 }
 
-fn main() -> u8 {
+pub fn main() -> u8 {
   // If the command line asks for a backup or a restore, it exits with 0 just when that's complete.
   claim cli.read<Options> failed
     or (result == 0)

@@ -2,132 +2,23 @@
 import codec
 import file_details
 import io
-import json
-import multipart
 import sha256
 import sim
 import tasks
 import server/scenarios {
-  Behavior, CommandResult, FakeResponse, PeerRequest, Peers, checkpoint, main_host, peer_address,
-  read_file, read_file_bytes, remove_file, run_command, set_disk_fault, set_peer, set_peer_behavior,
+  Behavior, CommandResult, FakeResponse, Peers, checkpoint, main_host, peer_address, read_file,
+  read_file_bytes, remove_file, run_command, set_disk_fault, set_peer, set_peer_behavior,
   start_command, wait, wait_for, write_file,
 }
 import ./sample_data { noise }
+import ./end_to_end/fake_server { Vault, expect_ten_tries, has_no_repeated_upload, shortest_gap }
+import ./end_to_end/machine { make_lookup_fail, move, point_link }
+import ./end_to_end/runs {
+  back_up, back_up_with_retries, command, is_backed_up, journal_file, names_left_out, with_files,
+}
 
 with scenarios
-
-// ## The fake server
-// It's written from README.md's API, and shares no types with the program.
-
-shared type Vault {
-  chunks: Map<Text, List<u8>> = Map(),
-  files: Map<Text, List<u8>> = Map(),  // Each manifest's chunks, joined.
-  uploads: List<Text> = [],            // The hash of each chunk that arrived, with repeats.
-  arrivals: List<Moment> = [],
-  early_manifests: Int = 0,
-  max_upload_bytes: Int? = none,
-  mishaps: Map<Int, FakeResponse> = Map(),  // What the nth request gets, in place of its answer.
-  manifest_mishaps: Map<Text, FakeResponse> = Map(),  // The same, for each manifest of a path.
-  manifests: Map<Text, Text> = Map(),
-  downloads: List<List<Text>> = [],  // The hashes in each request for chunks.
-}
-
-Vault is Peers {
-  fn respond(edit self, request: PeerRequest) -> FakeResponse {
-    @arrivals.push(request.at)
-    if @mishaps.get(@arrivals.size) is some(mishap) { return mishap }
-    @answer(request) catch e { panic("the request is malformed: {e}") }
-  }
-}
-
-fn Vault.answer(edit self, request: PeerRequest) -> FakeResponse fails json.Error | error.Error {
-  match request.route {
-    ["POST", "chunks", "query"] => @answer_query(json.parse(request.body))
-    ["POST", "chunks"] => @store_chunks(request)
-    ["POST", "manifests"] => @store_manifest(json.parse(request.body))
-    ["POST", "manifests", "list"] => @list_paths(request.text_at("after"))
-    ["POST", "manifests", "get"] => @send_manifest(request.text_at("path"))
-    ["POST", "chunks", "get"] => @send_chunks(json.parse(request.body))
-    else => FakeResponse { status: 404 }
-  }
-}
-
-fn Vault.answer_query(self, query: json.Doc) -> FakeResponse {
-  held = query.at("hashes").decode<List<Text>>().filter(hash => @chunks.has(hash))
-  FakeResponse { body: json.object().put("held", held).finish() }
-}
-
-fn Vault.store_chunks(edit self, request: PeerRequest) -> FakeResponse fails error.Error {
-  body = request.binary_body else copy request.body.bytes
-  if @max_upload_bytes is some(limit) and body.size > limit { return FakeResponse { status: 413 } }
-
-  var stored = List<Text>()
-  for file in multipart.read_with_files(request.header("content-type"), body).files {
-    hash = codec.hex(sha256.sha256(file.content))
-    expect hash == file.header.client_file_name
-    @chunks[hash] = file.content
-    @uploads.push(hash)
-    stored.push(hash)
-  }
-
-  FakeResponse { body: json.object().put("stored", stored).finish() }
-}
-
-fn Vault.store_manifest(edit self, posted: json.Doc) -> FakeResponse fails json.Error {
-  path = posted.at("path").text()
-  if @manifest_mishaps.get(path) is some(mishap) { return mishap }
-
-  var contents = List<u8>()
-  for chunk in posted.at("chunks").items() {
-    bytes = @chunks.get(chunk.at("hash").text()) else {
-      @early_manifests += 1
-      return FakeResponse { status: 409 }
-    }
-
-    contents.extend(bytes)
-  }
-
-  @files[path] = contents
-  @manifests[path] = posted.root().json()
-  FakeResponse { body: json.object().put("saved", path).finish() }
-}
-
-fn Vault.list_paths(self, after: Str) -> FakeResponse {
-  later = @manifests.keys().filter(path => path > after).sorted()
-  FakeResponse { body: json.object().put("paths", copy later.first_items(3)).finish() }
-}
-
-fn Vault.send_manifest(self, path: Str) -> FakeResponse {
-  if @manifest_mishaps.get(path) is some(mishap) { return mishap }
-  FakeResponse { body: @manifests.get(path) else return FakeResponse { status: 404 } }
-}
-
-fn Vault.send_chunks(edit self, query: json.Doc) -> FakeResponse fails json.Error {
-  hashes = query.at("hashes").decode<List<Text>>()
-  expect 1 <= hashes.size <= 16
-  @downloads.push(hashes)
-  if not hashes.all(hash => @chunks.has(hash)) { return FakeResponse { status: 404 } }
-  FakeResponse { binary_body: hashes.flat_map(hash => @chunks[hash]) }
-}
-
 with Peers = Vault {}
-
-// ## Running the tool
-
-fn with_files(files: [(Str, [u8])], story: fn()) {
-  _ = peer_address("vault")
-  scenarios.run(main, autostart: false, settings: ["HOME=home"], files: files, story)
-}
-
-fn command(options: Str = "") -> Text {
-  "data --server {peer_address("vault")} --chunk-size 256 {options}".trim()
-}
-
-fn back_up(options: Str = "") -> CommandResult { run_command(command(options)) }
-
-fn is_backed_up(name: Str) -> Bool {
-  Peers.files.get(name) is some(contents) and read_file_bytes("data/{name}") == contents
-}
 
 // ## On a good link
 
@@ -187,15 +78,6 @@ test "a folder that can't be listed is enough to make the backup incomplete" {
     main_host().run_function(() => file_details.chmod("data/a", 0))
     expect back_up().exit_code == 1 and Peers.files.keys() == ["c"]
   })
-}
-
-// That's so of a file with a damaged inode, and of a network mount that has gone away.
-fn make_lookup_fail(path: Str) {
-  main_host().edit_disk(disk => { disk.denied = [path] })
-}
-
-fn move(from: Str, to: Str) {
-  main_host().run_function(() => io.Folder.open_to_edit(".").rename(from, to))
 }
 
 test "a name that can't be looked up doesn't keep the files beside it from being backed up" {
@@ -651,17 +533,6 @@ fn back_up_folder(arguments: Str) -> CommandResult {
   run_command("{arguments} --server {peer_address("vault")}")
 }
 
-fn point_link(link: Path, target: Path) {
-  main_host().run_function(() => {
-    io.remove(link)
-    file_details.make_symlink(target, link)
-  })
-}
-
-fn journal_file() -> Text {
-  "home/.local/state/chunkup/{codec.hex(sha256.sha256(peer_address("vault")))}.journal"
-}
-
 test "a second folder is refused, and the first is known however it's spelled" {
   other = peer_address("other")
   with_two_folders(() => {
@@ -880,11 +751,6 @@ test "each address only ever hears of the folder that it's for" (attempts: Attem
 
 // ## The request rate
 
-fn shortest_gap() -> Duration {
-  gaps = List.filled_by(Peers.arrivals.size - 1, at => Peers.arrivals[at + 1] - Peers.arrivals[at])
-  gaps.min() else panic("there weren't two requests")
-}
-
 test "requests keep to the rate, even from one run to the next" {
   with_files([("data/a", noise(1, 9000)), ("data/b", "1")], () => {
     expect back_up("--rate 6").exit_code == 0 and back_up("--rate 6").exit_code == 0
@@ -971,8 +837,6 @@ test "a server that asks for a wait gets it" {
 
 // ## When things fail
 
-fn has_no_repeated_upload() -> Bool { Peers.uploads.size == Peers.chunks.size }
-
 test "whatever fails, the next run finishes and sends nothing that the server has" {
   with_files([("data/a", noise(1, 5000)), ("data/b", "1")], () => {
     first = simulate(() => back_up())
@@ -1019,13 +883,6 @@ test "a run gives up on a network that stays down, and the next carries on" {
   })
 }
 
-fn expect_ten_tries(tries: [Moment]) {
-  expect tries.size == 10
-  for at, longest in [1s, 2s, 4s, 8s, 16s, 32s, 1m, 1m, 1m] {
-    expect longest / 2 <= tries[at + 1] - tries[at] <= longest + 50ms
-  }
-}
-
 test "a call that keeps failing is tried ten times, after waits that grow from 1 s to 1 min" {
   with_files([("data/a", "1"), ("data/b", "2")], () => {
     for call in 1..=20 { Peers.mishaps[call] = FakeResponse { status: 500 } }
@@ -1060,12 +917,6 @@ test "of two runs at once, one gives way" {
 }
 
 // ## Manifests that don't get through
-
-fn back_up_with_retries() -> CommandResult {
-  process = start_command(command())
-  exit_code = process.wait_for_exit(24h) else panic("the run doesn't end")
-  CommandResult { exit_code, stdout: process.stdout(), stderr: process.stderr() }
-}
 
 test "a manifest that never gets through is reported, and the next file is backed up" {
   with_files([("data/a.img", "1"), ("data/b.txt", "2")], () => {
@@ -1116,12 +967,6 @@ fn with_nine_stuck_files(story: fn()) {
 
     story()
   })
-}
-
-fn names_left_out(run: CommandResult) -> List<Text> {
-  run.stderr.lines()
-    .filter(line => line.contains(": not backed up: "))
-    .map(line => copy line.trim_prefix("chunkup: ").cut(':').0)
 }
 
 test "a manifest that's saved starts the count of stuck ones again" {

@@ -1,57 +1,33 @@
 // These run the real main against main.tests's fake server.
-import codec
 import file_details
+import io
 import json
-import sha256
 import sim
+import system
 import tasks
 import server/scenarios {
-  wait_for, remove_file, check_all_or_nothing, Behavior, set_peer_behavior, wait, CommandResult,
-  FakeResponse, checkpoint, set_peer, Peers, main_host, peer_address, read_file, read_file_bytes,
-  run_command, start_command, write_file,
+  Behavior, CommandResult, FakeResponse, Peers, checkpoint, main_host, peer_address, read_file,
+  read_file_bytes, remove_file, run_command, set_peer_behavior, start_command, wait, wait_for,
+  write_file,
 }
 import ./sample_data { noise }
+import ./end_to_end/fake_server {
+  Vault, chunks_fetched_again, expect_ten_tries, hash_of, plant, shortest_gap, times_asked_for,
+  was_any_asked_for,
+}
+import ./end_to_end/machine {
+  Intruder, ignore_case, kept_for_a, mode_of, modified_time, move, names_in, point_link, stats_in,
+  text_of, use_fat_disk,
+}
+import ./end_to_end/runs {
+  Ending, Interruption, back_up, command, is_restored, journal_file, keeping, names_not_restored,
+  restore_into, restore_words, with_backup, with_files, with_four_files,
+}
 
 with scenarios
 with Peers = Vault {}
 
-// ## Running the tool
-
-fn restore_words(arguments: Str) -> Text {
-  "--restore {arguments} --server {peer_address("vault")} --journal restores"
-}
-
-fn restore_into(arguments: Str) -> CommandResult {
-  process = start_command(restore_words(arguments))
-  exit_code = process.wait_for_exit(24h) else panic("the run doesn't end")
-  CommandResult { exit_code, stdout: process.stdout(), stderr: process.stderr() }
-}
-
-// Backs up these files from the folder data, and then tells the story.
-fn with_backup(files: [(Str, [u8])], story: fn()) {
-  with_files([], () => {
-    for (name, contents) in files { write_file("data/{name}", contents) }
-    expect back_up().exit_code == 0
-    story()
-  })
-}
-
-// Lists every file and folder below this one.
-fn names_in(folder: Path) -> List<Text> {
-  main_host().run_function(() => io.walk(folder, _ => true).map(entry => entry.name))
-}
-
-fn mode_of(path: Str) -> Int? {
-  main_host().run_function(() => file_details.metadata_in(io.Folder.open_to_read("."), path)?.mode)
-}
-
-fn is_restored(name: Str) -> Bool { read_file_bytes("out/{name}") == Peers.files[name] }
-
 // ## On a good link
-
-fn with_four_files(story: fn()) {
-  with_backup([("a.txt", "one"), ("d/b.txt", "three"), ("d/e", ""), ("dd", "four")], story)
-}
 
 test "every file is restored in private, and a second restore fetches nothing" {
   with_four_files(() => {
@@ -124,20 +100,6 @@ test "--replace fetches only what the edited file lacks, given the backup's chun
     replacing = restore_into("out --replace --chunk-size {size}")
     expect replacing.exit_code == 0 and is_restored("disk.img")
     expect replacing.stdout.starts_with("disk.img: {totals} skipped\n")
-  })
-}
-
-type Intruder = folder | pipe | link | dead_link
-
-fn Intruder.put_at(self, path: Path) {
-  main_host().run_function(() => {
-    io.remove(path)
-    match self {
-      :folder => io.make_folders(path)
-      :pipe => file_details.make_pipe(path, 0o600)
-      :link => file_details.make_symlink("/here/data/a", path)
-      :dead_link => file_details.make_symlink("/here/nowhere", path)
-    }
   })
 }
 
@@ -308,27 +270,6 @@ test "a file that can't be written costs the others nothing, not even room" {
 
 // ## A server that's wrong, or fails
 
-fn hash_of(contents: [u8]) -> Text { codec.hex(sha256.sha256(contents)) }
-
-// Gives the server a file of one chunk, under any path.
-fn plant(path: Str, contents: [u8]) {
-  chunk = `{"hash":"` + hash_of(contents) + `","offset":0,"size":` + "{contents.size}}"
-  Peers.manifests[path] =
-    `{"path":` + json.quote(path) + `,"size":` + "{contents.size}" + `,"chunks":[` + chunk + "]}"
-  Peers.chunks[hash_of(contents)] = copy contents
-  Peers.files[path] = copy contents
-}
-
-fn times_asked_for(contents: [u8]) -> Int {
-  Peers.downloads.count(hashes => hashes.has(hash_of(contents)))
-}
-
-fn names_not_restored(run: CommandResult) -> List<Text> {
-  run.stderr.lines()
-    .filter(line => line.contains(": not restored: "))
-    .map(line => copy line.trim_prefix("chunkup: ").cut(':').0.trim_chars("\""))
-}
-
 fn names_outside_out() -> List<Text> {
   names_in(".").filter(name => name.cut('/').0 is not "out" | "restores")
 }
@@ -420,34 +361,6 @@ test "a list that never advances is tried ten times, after a backup's waits" {
   })
 }
 
-// What becomes of a file in a restore.
-table Ending      | is_right: Bool | is_stuck: Bool {
-  restored        | true           | false
-  already_right   | true           | false
-  differs         | false          | false
-  no_manifest     | false          | false
-  no_chunk        | false          | false
-  flawed_manifest | false          | false
-  server_error    | false          | true
-  other_manifest  | false          | true
-  wrong_chunk     | false          | true
-}
-
-fn Ending.arrange(self, name: Str) {
-  plant(name, name)
-  match self {
-    :restored => {}
-    :already_right => write_file("out/{name}", name)
-    :differs => write_file("out/{name}", "mine")
-    :no_manifest => Peers.manifest_mishaps[name] = FakeResponse { status: 404 }
-    :no_chunk => _ = Peers.chunks.swap_remove(hash_of(name))
-    :flawed_manifest => Peers.manifests[name] = Peers.manifests[name].replace(":0,", ":-1,")
-    :server_error => Peers.manifest_mishaps[name] = FakeResponse { status: 500 }
-    :other_manifest => Peers.manifests[name] = Peers.manifests[name].replace(name, "other")
-    :wrong_chunk => Peers.chunks[hash_of(name)] = copy "no".bytes
-  }
-}
-
 fn is_taken_for_dead(endings: [Ending]) -> Bool {
   endings
     .split_where(ending => ending.is_right)
@@ -482,34 +395,6 @@ test "each file is restored or named, unless five are stuck together" (endings: 
 }
 
 // ## Carrying on
-
-type Interruption = kill | power_cut | outage
-
-// Ends a restore once the server has had its third request for chunks, whose reply never arrives.
-// Returns the hashes in the first two.
-fn Interruption.cut_short(self, arguments: Str) -> List<Text> {
-  Peers.downloads.clear()
-  process = start_command(restore_words("{arguments} --rate 6"))
-  wait_for(10m, () => Peers.downloads.size == 2)
-  wait(1s)
-  set_peer("vault", :stall)
-  wait(15s)
-  match self {
-    :kill => main_host().kill()
-    :power_cut => main_host().power_loss()
-    :outage => expect process.wait_for_exit(1h) == 1
-  }
-
-  if self != :outage { main_host().start() }
-  set_peer("vault", :ok)
-  fetched = Peers.downloads[0] + Peers.downloads[1]
-  Peers.downloads.clear()
-  fetched
-}
-
-fn was_any_asked_for(hashes: [Text]) -> Bool {
-  Peers.downloads.any(asked => asked.any(hash => hashes.has(hash)))
-}
 
 test "a restore that's cut short leaves nothing to back up, and the next one carries on" {
   other = peer_address("other")
@@ -661,11 +546,6 @@ test "a finished restore removes just its own folder's work, and that on the fil
   })
 }
 
-fn chunks_fetched_again() -> Int {
-  asked = Peers.downloads.flat_map(hashes => hashes)
-  asked.size - Set.of(asked).size
-}
-
 test "whatever fails, a file is as it was or whole, and the next restore finishes" {
   with_backup([("a", noise(1, 6000)), ("d/e/b", "two")], () => {
     write_file("out/a", "mine")
@@ -708,14 +588,6 @@ test "a kill or a power cut at any point costs at most one batch" {
     _ = simulate(only: [:crash, :power_loss], () => run_command(restore_words("out")))
     expect restore_into("out").exit_code == 0 and is_restored("a")
     expect chunks_fetched_again() <= 16
-  })
-}
-
-fn use_fat_disk() {
-  main_host().edit_disk(disk => {
-    disk.fixed_mode = 0o755
-    disk.supports_links = false
-    disk.supports_new_renames = false
   })
 }
 
@@ -823,16 +695,6 @@ test "the token goes with every request of a restore" {
 
 // ## Keeping old files
 
-const keeping = "out --replace --keep-old"
-
-fn stats_in(folder: Path) -> List<io.Stat> {
-  main_host().run_function(() => io.walk(folder, _ => true).map(entry => entry.stat))
-}
-
-fn modified_time(path: Path) -> system.FileTime? {
-  main_host().run_function(() => io.stat(path)?.modified)
-}
-
 test "each file that's replaced is kept, and a second restore changes nothing" {
   with_backup([("a.txt", "one"), ("d/b.txt", "three"), ("new", "five"), ("same", "four")], () => {
     write_file("out/a.txt", "mine")
@@ -939,16 +801,6 @@ test "on a disk with no links, a file is kept if there's room, and costs the oth
   })
 }
 
-// `read_file` finds a file with hard links under only one of its names.
-fn text_of(path: Str) -> Text {
-  main_host().run_function(() => io.Folder.open_to_read("out").read_text(path))
-}
-
-// The contents of each file that was kept for out/a, in order.
-fn kept_for_a() -> List<Text> {
-  names_in("out").filter(name => name.starts_with("a.old")).map(name => text_of(name))
-}
-
 test "whatever fails, a file stays under its name until it's kept, and the next restore finishes" {
   (has_links, has_swaps) = (each(true, false), each(true, false))
   with_backup([("a", "one")], () => {
@@ -1049,10 +901,6 @@ test "on a disk that ignores case, a kept file that's in another's place is kept
 }
 
 // ## Several spellings of one name
-
-fn ignore_case() {
-  main_host().edit_disk(disk => { disk.ignores_case = true })
-}
 
 // The user renamed and edited a file, and out has one file for both.
 fn with_two_spellings(name: Str, contents: Str, story: fn()) {
