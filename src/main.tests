@@ -1,8 +1,6 @@
 // These tests run the real main against a fake server, on a simulated disk, network and clock.
-import codec
 import file_details
 import io
-import sha256
 import sim
 import tasks
 import server/scenarios {
@@ -11,10 +9,13 @@ import server/scenarios {
   start_command, wait, wait_for, write_file,
 }
 import ./sample_data { noise }
-import ./end_to_end/fake_server { Vault, expect_ten_tries, has_no_repeated_upload, shortest_gap }
+import ./end_to_end/fake_server {
+  Vault, expect_ten_tries, has_no_repeated_upload, hash_of, shortest_gap,
+}
 import ./end_to_end/machine { make_lookup_fail, move, point_link }
 import ./end_to_end/runs {
-  back_up, back_up_with_retries, command, is_backed_up, journal_file, names_left_out, with_files,
+  back_up, backup_words, is_backed_up, journal_file, names_not, run_patiently, with_files,
+  with_variables,
 }
 
 with scenarios
@@ -257,7 +258,7 @@ test "a refused manifest stops the run only if the others would be refused too" 
 test "a journal that can't be added to stops the run" {
   with_files([("data/a", "1"), ("data/b", "2")], () => {
     set_peer("vault", :slow(10s))
-    process = start_command(command())
+    process = start_command(backup_words())
     wait(5s)
     set_disk_fault(:full)
 
@@ -296,7 +297,7 @@ test "a file that's overwritten during its upload keeps its earlier backup" {
 
     // The file is read for its hashes after 10 s, and again for the upload after the slow query.
     set_peer("vault", :slow(10s))
-    process = start_command(command("--rate 6"))
+    process = start_command(backup_words("--rate 6"))
     wait(15s)
     write_file("data/a", "NEW")
 
@@ -410,7 +411,7 @@ test "however a file is written during a run, its backup is a version that it re
 test "a file that grows after it was read is saved as it was then" {
   with_files([("data/a", "first")], () => {
     set_peer("vault", :slow(10s))
-    process = start_command(command())
+    process = start_command(backup_words())
     wait(5s)
     main_host().run_function(() => io.open_to_write("data/a").add(", and more"))
 
@@ -482,7 +483,7 @@ test "another path on the same host has a journal of its own" {
 
 // If its place or its format changed, a new release would forget what the last one had confirmed.
 test "the journal is in the state folder, and is named by the hash of the address" {
-  name = codec.hex(sha256.sha256(peer_address("vault")))
+  name = hash_of(peer_address("vault"))
   (state, options, folder) = each(
     ("OTHER=state", "", "home/.local/state/chunkup"),
     ("XDG_STATE_HOME=/tmp/state", "", "/tmp/state/chunkup"),
@@ -490,11 +491,11 @@ test "the journal is in the state folder, and is named by the hash of the addres
   )
 
   variables: [Str] = ["HOME=home", state]
-  scenarios.run(main, autostart: false, settings: variables, files: [("data/a", "1")], () => {
+  with_variables(variables, [("data/a", "1")], () => {
     expect back_up(options).exit_code == 0
     expect read_file("{folder}/{name}.journal") == """
-      folder %2Fhere%2Fdata {codec.hex(sha256.sha256("/here/data"))}
-      {codec.hex(sha256.sha256("1"))}
+      folder %2Fhere%2Fdata {hash_of("/here/data")}
+      {hash_of("1")}
 
       """
   })
@@ -508,9 +509,8 @@ test "a folder that has the journal in it can be backed up" {
 }
 
 test "the token goes with every request, and isn't logged or sent in the clear" {
-  _ = peer_address("vault")
   variables: [Str] = ["HOME=home", "CHUNKUP_TOKEN=placeholder-token"]
-  scenarios.run(main, autostart: false, settings: variables, files: [("data/a", "1")], () => {
+  with_variables(variables, [("data/a", "1")], () => {
     since = checkpoint()
     expect back_up().exit_code == 0
     expect since.outgoing_calls("POST").map(call => call.header("authorization"))
@@ -593,7 +593,7 @@ test "--moved takes no value, and excuses no other mistake" {
 }
 
 test "a journal from before folders were remembered takes the next one, and keeps its chunks" {
-  hash = codec.hex(sha256.sha256("one"))
+  hash = hash_of("one")
   with_two_folders(() => {
     Peers.chunks[hash] = copy "one".bytes
     write_file(journal_file(), "{hash}\n")
@@ -705,7 +705,7 @@ test "of two folders at once, only one is ever backed up" {
 }
 
 // Each way to name a folder, and the folder that it leads to.
-table Spelling | typed: Str   | folder: Str {
+table Route    | typed: Str   | folder: Str {
   plain        | "a/b"        | "a/b"
   absolute     | "/here/a/b/" | "a/b"
   by_link      | "link"       | "a/b"
@@ -716,22 +716,22 @@ table Spelling | typed: Str   | folder: Str {
   same_name    | "b"          | "b"
 }
 
-data Attempt { spelling: Spelling, is_second_address: Bool, is_moved: Bool }
+data Attempt { route: Route, is_second_address: Bool, is_moved: Bool }
 type Attempts = List<Attempt> where it.size <= 8
 
 test "each address only ever hears of the folder that it's for" (attempts: Attempts) {
   addresses = [peer_address("vault"), peer_address("other")]
   with_files([], () => {
-    for spelling in Spelling.all { write_file("{spelling.folder}/index.db", spelling.folder) }
+    for route in Route.all { write_file("{route.folder}/index.db", route.folder) }
     point_link("link", "a/b")
 
     var folders = Map<Text, Text>()  // By address.
     for attempt in attempts {
       address = addresses[if attempt.is_second_address { 1 } else { 0 }]
-      folder = attempt.spelling.folder
+      folder = attempt.route.folder
       option = if attempt.is_moved { "--moved" } else { "" }
       since = checkpoint()
-      run = run_command("{option} {attempt.spelling.typed} --server {address}")
+      run = run_command("{option} {attempt.route.typed} --server {address}")
 
       if folders.get(address) is some(remembered)
           and remembered != folder
@@ -759,9 +759,8 @@ test "requests keep to the rate, even from one run to the next" {
 }
 
 test "the rate is 600 a minute unless it's given, with a token or without" {
-  _ = peer_address("vault")
   variables: [Str] = ["HOME=home", each("OTHER=1", "CHUNKUP_TOKEN=placeholder-token")]
-  scenarios.run(main, autostart: false, settings: variables, files: [("data/a", "1")], () => {
+  with_variables(variables, [("data/a", "1")], () => {
     (options, interval) = each(("", 100ms), ("--rate 1", 1m))
     expect back_up(options).exit_code == 0
     expect interval <= shortest_gap() < interval * 6 / 5
@@ -810,7 +809,7 @@ test "a request that's held up and then gets no reply doesn't arrive just before
   with_files([("data/a", "1")], () => {
     set_peer("vault", :slow(9s))
     Peers.mishaps[1] = FakeResponse { status: 0 }
-    process = start_command(command("--rate 6"))
+    process = start_command(backup_words("--rate 6"))
     wait(15s)  // The first request is on its way.
     set_peer("vault", :ok)
     expect process.wait_for_exit(2m) == 0 and shortest_gap() >= 10s
@@ -826,7 +825,7 @@ test "a server that asks for a wait gets it" {
     })
 
     since = checkpoint()
-    process = start_command(command())
+    process = start_command(backup_words())
     wait(599s)
     expect since.outgoing_calls("POST").size == 1
 
@@ -851,7 +850,7 @@ test "whatever fails, the next run finishes and sends nothing that the server ha
 
 test "a run that's killed is resumed from its journal" {
   with_files([("data/a", noise(1, 20_000))], () => {
-    process = start_command(command("--rate 6"))
+    process = start_command(backup_words("--rate 6"))
     wait_for(1m, () => Peers.chunks.size > 0)
     wait(1s)
     process.signal(:kill)
@@ -870,7 +869,7 @@ test "a run that's killed is resumed from its journal" {
 
 test "a run gives up on a network that stays down, and the next carries on" {
   with_files([("data/a", noise(1, 20_000))], () => {
-    process = start_command(command("--rate 6"))
+    process = start_command(backup_words("--rate 6"))
     wait_for(1m, () => Peers.chunks.size > 0)
     wait(1s)
     set_peer("vault", each(:down, :stall, :drop))
@@ -901,7 +900,7 @@ test "a call times out only after 2 minutes with no progress" {
 
     set_peer_behavior("vault", behavior)
     since = checkpoint()
-    expect start_command(command()).wait_for_exit(1h) == exit_code
+    expect start_command(backup_words()).wait_for_exit(1h) == exit_code
     expect since.outgoing_calls("POST").size == if exit_code == 0 { 3 } else { 10 }
   })
 }
@@ -921,7 +920,7 @@ test "of two runs at once, one gives way" {
 test "a manifest that never gets through is reported, and the next file is backed up" {
   with_files([("data/a.img", "1"), ("data/b.txt", "2")], () => {
     Peers.manifest_mishaps["a.img"] = FakeResponse { status: 500 }
-    expect back_up_with_retries() == CommandResult {
+    expect run_patiently(backup_words()) == CommandResult {
       exit_code: 1,
       stdout: "b.txt: 1 byte sent, 0 skipped\nBacked up 1 file: 2 bytes sent, 0 skipped\n",
       stderr: """
@@ -939,7 +938,7 @@ test "each manifest has ten tries of its own, and is reported with its last fail
   with_files([("data/a", "1"), ("data/b", "2")], () => {
     for name in ["a", "b"] { Peers.manifest_mishaps[name] = FakeResponse { status: 500 } }
     Peers.mishaps[12] = FakeResponse { status: 502 }
-    run = back_up_with_retries()
+    run = run_patiently(backup_words())
     expect run.exit_code == 1
     expect run.stderr.starts_with("chunkup: a: not backed up: the server responded with status 502")
 
@@ -952,7 +951,7 @@ test "each manifest has ten tries of its own, and is reported with its last fail
 test "a wait that's asked for at a manifest's last try holds back the next file" {
   with_files([("data/a", "1"), ("data/b", "2")], () => {
     Peers.manifest_mishaps["a"] = FakeResponse { status: 429, headers: [("retry-after", "600")] }
-    expect back_up_with_retries().exit_code == 1 and is_backed_up("b")
+    expect run_patiently(backup_words()).exit_code == 1 and is_backed_up("b")
     expect shortest_gap() >= 100ms and Peers.arrivals[12] - Peers.arrivals[11] >= 10m
   })
 }
@@ -973,12 +972,12 @@ test "a manifest that's saved starts the count of stuck ones again" {
   with_nine_stuck_files(() => {
     _ = Peers.manifest_mishaps.swap_remove("f5")
     since = checkpoint()
-    run = back_up_with_retries()
+    run = run_patiently(backup_words())
     expect run.exit_code == 1 and Peers.files.keys() == ["f5"]
     expect run.stdout.ends_with("Backed up 1 file: 9 bytes sent, 0 skipped\n")
 
-    expect names_left_out(run) == ["f1", "f2", "f3", "f4", "f6", "f7", "f8", "f9"]
-    for name in names_left_out(run) {
+    expect names_not("backed up", run) == ["f1", "f2", "f3", "f4", "f6", "f7", "f8", "f9"]
+    for name in names_not("backed up", run) {
       expect since.outgoing_calls("POST /manifests").count(call => call.contains("\"{name}\""))
         == 10
     }
@@ -988,9 +987,9 @@ test "a manifest that's saved starts the count of stuck ones again" {
 test "a manifest that's refused neither counts as stuck nor starts the count again" {
   with_nine_stuck_files(() => {
     Peers.manifest_mishaps["f3"] = FakeResponse { status: each(400, 409) }
-    run = back_up_with_retries()
+    run = run_patiently(backup_words())
     expect run.exit_code == 3 and run.stdout == "Backed up 0 files: 6 bytes sent, 0 skipped\n"
-    expect names_left_out(run) == ["f1", "f2", "f3", "f4", "f5", "f6"]
+    expect names_not("backed up", run) == ["f1", "f2", "f3", "f4", "f5", "f6"]
 
     // Six queries and uploads, one refusal, and ten tries of each of the others.
     expect Peers.arrivals.size == 6 + 6 + 1 + 50
@@ -1004,8 +1003,8 @@ test "a dead server stops a run with no chunks to send at its fifth file, even i
     expect back_up().exit_code == 0
 
     set_peer("vault", each(:down, :stall, :drop))
-    run = back_up_with_retries()
-    expect run.exit_code == exit_code and names_left_out(run).size == min(files, 5)
+    run = run_patiently(backup_words())
+    expect run.exit_code == exit_code and names_not("backed up", run).size == min(files, 5)
     expect run.stderr.ends_with("stopped early: 5 manifests in a row didn't get through\n")
       == (exit_code == 3)
   })
@@ -1045,7 +1044,7 @@ test "a file costs later ones nothing, unless it's the fifth stuck since one was
   with_files([], () => {
     for at, fate in fates { fate.arrange("f{at}") }
     since = checkpoint()
-    run = back_up_with_retries()
+    run = run_patiently(backup_words())
 
     for at, fate in fates {
       name = "f{at}"

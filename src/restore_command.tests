@@ -20,8 +20,8 @@ import ./end_to_end/machine {
   text_of, use_fat_disk,
 }
 import ./end_to_end/runs {
-  Ending, Interruption, back_up, command, is_restored, journal_file, keeping, names_not_restored,
-  restore_into, restore_words, with_backup, with_files, with_four_files,
+  Ending, Interruption, back_up, backup_words, is_restored, journal_file, keeping, names_not,
+  restore_into, restore_words, with_backup, with_files, with_four_files, with_variables,
 }
 
 with scenarios
@@ -90,7 +90,7 @@ test "--replace fetches only what the edited file lacks, given the backup's chun
   with_backup([("disk.img", original), ("zeros", List.filled(3072, u8(0)))], () => {
     write_file("out/disk.img", edited)
     run = restore_into("out --chunk-size 256")
-    expect run.exit_code == 1 and names_not_restored(run) == ["disk.img"]
+    expect run.exit_code == 1 and names_not("restored", run) == ["disk.img"]
     expect run.stdout.starts_with("zeros: 1,024 bytes fetched, 2,048 skipped\n")
     expect read_file_bytes("out/disk.img") == edited
 
@@ -139,7 +139,7 @@ test "a file that's deleted during its download comes back in the next run, whic
 test "a file that's in the place of a folder stays" {
   with_four_files(() => {
     write_file("out/d", "mine")
-    expect names_not_restored(restore_into("out --replace")) == ["d/b.txt", "d/e"]
+    expect names_not("restored", restore_into("out --replace")) == ["d/b.txt", "d/e"]
     expect read_file("out/d") == "mine" and is_restored("dd")
   })
 }
@@ -153,7 +153,7 @@ test "a file that became a folder comes back as the file, unless the folder is m
     (restored, left_out) = each(("a", "a/b"), ("a/b", "a"))
     if restored == "a/b" { main_host().run_function(() => io.make_folders("out/a")) }
     run = restore_into("out")
-    expect run.exit_code == 1 and names_not_restored(run) == [left_out] and is_restored(restored)
+    expect run.exit_code == 1 and names_not("restored", run) == [left_out] and is_restored(restored)
   })
 }
 
@@ -162,7 +162,7 @@ test "--replace doesn't undo one file with another, on a disk that ignores case"
     ignore_case()
     for _ in 0..2 {
       run = restore_into("out --replace")
-      expect run.exit_code == 1 and names_not_restored(run) == ["a"] and is_restored("A")
+      expect run.exit_code == 1 and names_not("restored", run) == ["a"] and is_restored("A")
     }
   })
 }
@@ -182,8 +182,8 @@ test "--replace leaves the run's own journal, even if that was backed up" {
     before = read_file("data/{name}")
     expect before != Peers.files[name].utf8()  // It has gained its own chunk since.
 
-    run = run_command("--restore {command("--replace --journal data/journals")}")
-    expect run.exit_code == 1 and names_not_restored(run) == [name]
+    run = run_command("--restore {backup_words("--replace --journal data/journals")}")
+    expect run.exit_code == 1 and names_not("restored", run) == [name]
     expect read_file("data/{name}") == before
   })
 }
@@ -263,7 +263,7 @@ test "a file that can't be written costs the others nothing, not even room" {
     main_host().edit_disk(disk => { disk.free_bytes = 30_000 })
 
     run = restore_into("out")
-    expect run.exit_code == 1 and names_not_restored(run) == ["a/closed", "big"]
+    expect run.exit_code == 1 and names_not("restored", run) == ["a/closed", "big"]
     expect names_in("out") == ["a", "a/mine", "c"] and is_restored("c")
   })
 }
@@ -284,7 +284,7 @@ test "bad paths, a wrong chunk and a lost one cost only their own files" {
 
     outside = names_outside_out()
     run = restore_into("out")
-    expect names_not_restored(run) == ["../evil", "/evil", "bad", "l/x", "lost"]
+    expect names_not("restored", run) == ["../evil", "/evil", "bad", "l/x", "lost"]
     expect times_asked_for("bad") == 10 and times_asked_for("lost") == 1
     expect run.exit_code == 1
     expect run.stdout.ends_with("Restored 1 file: 3 bytes fetched, 0 skipped\n")
@@ -331,7 +331,7 @@ test "a path through a work folder isn't restored, though a file may have such a
   work = ".chunkup-unfinished-{hash_of("a")}"
   with_files([], () => {
     for path in ["{work}/draft", "a", "b/{work}"] { plant(path, path) }
-    expect names_not_restored(restore_into("out")) == ["{work}/draft"]
+    expect names_not("restored", restore_into("out")) == ["{work}/draft"]
     expect names_in("out") == ["a", "b", "b/{work}"]
   })
 }
@@ -376,7 +376,7 @@ fn expect_endings(endings: [Ending]) {
       name = "f{at}"
       is_reached = not is_taken_for_dead(endings[..at])
       expect run.stdout.contains("{name}: ") == (is_reached and ending.is_right)
-      expect names_not_restored(run).has(name) == (is_reached and not ending.is_right)
+      expect names_not("restored", run).has(name) == (is_reached and not ending.is_right)
       expect is_restored(name) == (run.stdout.contains("{name}: ") or ending == :already_right)
     }
 
@@ -482,7 +482,7 @@ test "a file that fills the disk costs another folder's restore none of its work
     unfinished = names_in("out")
 
     main_host().edit_disk(disk => { disk.free_bytes = 10_000 })
-    expect names_not_restored(restore_into("out/sub --only big")) == ["big"]
+    expect names_not("restored", restore_into("out/sub --only big")) == ["big"]
     expect names_in("out") == unfinished
   })
 }
@@ -620,8 +620,8 @@ test "a restore can't run beside another run with its journal" {
   with_four_files(() => {
     restoring = restore_words("out")
     (first, second) = each(
-      (restoring, each(restore_words("part"), command("--journal restores"))),
-      (command("--journal restores"), restoring),
+      (restoring, each(restore_words("part"), backup_words("--journal restores"))),
+      (backup_words("--journal restores"), restoring),
     )
 
     process = start_command("{first} --rate 1")
@@ -639,7 +639,7 @@ test "two restores into one folder, with two journals, spoil nothing" {
     }))
 
     expect runs.any(run => run.exit_code == 0) and is_restored("a")
-    expect runs.all(run => run.exit_code == 0 or names_not_restored(run) == ["a"])
+    expect runs.all(run => run.exit_code == 0 or names_not("restored", run) == ["a"])
     expect restore_into("out").exit_code == 0 and names_in("out") == ["a"]
   })
 }
@@ -683,8 +683,7 @@ test "a download times out only after 2 minutes with no progress" {
 }
 
 test "the token goes with every request of a restore" {
-  _ = peer_address("vault")
-  scenarios.run(main, autostart: false, settings: ["CHUNKUP_TOKEN=placeholder-token"], () => {
+  with_variables(["CHUNKUP_TOKEN=placeholder-token"], [], () => {
     plant("a", "1")
     since = checkpoint()
     expect restore_into("out").exit_code == 0
@@ -755,7 +754,7 @@ test "a file whose kept name would be too long is neither fetched nor replaced" 
     for name in [long, "z"] { write_file("out/{name}", "mine") }
 
     run = restore_into(keeping)
-    expect run.exit_code == 1 and names_not_restored(run) == [long]
+    expect run.exit_code == 1 and names_not("restored", run) == [long]
     expect run.stderr.contains("the old file can't be kept: its name would be too long\n")
     expect run.stdout == """
       z: 3 bytes fetched, 0 skipped, old file kept as z.old
@@ -781,7 +780,7 @@ test "keeping a file doesn't change which chunks are fetched" {
 test "nothing is kept for a file whose download fails" {
   with_files([("out/a", "mine")], () => {
     each(Ending.no_chunk, Ending.wrong_chunk).arrange("a")
-    expect names_not_restored(restore_into(keeping)) == ["a"]
+    expect names_not("restored", restore_into(keeping)) == ["a"]
     expect names_in("out") == ["a"] and read_file("out/a") == "mine"
   })
 }
@@ -794,7 +793,7 @@ test "on a disk with no links, a file is kept if there's room, and costs the oth
     main_host().edit_disk(disk => { disk.free_bytes = 30_000 })
 
     run = restore_into(keeping)
-    expect run.exit_code == 1 and names_not_restored(run) == ["big"]
+    expect run.exit_code == 1 and names_not("restored", run) == ["big"]
     expect names_in("out") == ["big", "c", "c.old"]
     expect read_file_bytes("out/big") == noise(3, 50_000)
     expect is_restored("c") and read_file("out/c.old") == "mine"
@@ -868,7 +867,7 @@ test "what the user writes at any point in a restore isn't lost" {
       left = kept_for_a() + [text_of("a")]
       expect left.has("newer") == (did_write == true)
       expect meddling != :take_kept_name or left.has("mine")
-      expect run.exit_code == 0 or (names_not_restored(run) == ["a"] and text_of("a") != "one")
+      expect run.exit_code == 0 or (names_not("restored", run) == ["a"] and text_of("a") != "one")
       if did_write is none { return }
     }
 
@@ -886,7 +885,7 @@ test "two restores that keep old files in one folder, with two journals, lose no
     // The second may have compared the file before the first replaced it.
     expect kept_for_a() == ["mine"] or kept_for_a() == ["mine", "one"]
     expect runs.any(run => run.exit_code == 0) and is_restored("a")
-    expect runs.all(run => run.exit_code == 0 or names_not_restored(run) == ["a"])
+    expect runs.all(run => run.exit_code == 0 or names_not("restored", run) == ["a"])
   })
 }
 
@@ -919,7 +918,7 @@ fn with_two_spellings(name: Str, contents: Str, story: fn()) {
 test "a file that's right for a later spelling isn't replaced for an earlier one" {
   with_two_spellings("a", "new", () => {
     run = restore_into(each("out --replace", keeping))
-    expect run.exit_code == 1 and names_not_restored(run) == ["A"]
+    expect run.exit_code == 1 and names_not("restored", run) == ["A"]
     expect run.stdout
       == "a: 0 bytes fetched, 3 skipped\nRestored 1 file: 0 bytes fetched, 3 skipped\n"
     expect names_in("out") == ["a"] and text_of("a") == "new"
@@ -929,7 +928,7 @@ test "a file that's right for a later spelling isn't replaced for an earlier one
 test "a file that's right for an earlier spelling stays, unless --only chooses the later one" {
   with_two_spellings("A", "old", () => {
     run = restore_into("out --replace")
-    expect run.exit_code == 1 and names_not_restored(run) == ["a"]
+    expect run.exit_code == 1 and names_not("restored", run) == ["a"]
     expect run.stdout
       == "A: 0 bytes fetched, 3 skipped\nRestored 1 file: 0 bytes fetched, 3 skipped\n"
     expect text_of("A") == "old"
@@ -967,7 +966,7 @@ test "a file that was reported as restored stays, even if the server then loses 
 test "a file that's right for no spelling is restored for the first" {
   with_two_spellings("a", "mine", () => {
     run = restore_into("out --replace")
-    expect run.exit_code == 1 and names_not_restored(run) == ["a"]
+    expect run.exit_code == 1 and names_not("restored", run) == ["a"]
     expect run.stdout.ends_with("Restored 1 file: 3 bytes fetched, 0 skipped\n")
     expect text_of("a") == "old"
   })
@@ -1015,7 +1014,7 @@ test "a file isn't restored into another spelling of a work folder, which would 
     ignore_case()
     for listed in [path, "a"] { plant(listed, listed) }
     run = restore_into("out")
-    expect run.exit_code == 1 and names_not_restored(run) == [path] and names_in("out") == ["a"]
+    expect run.exit_code == 1 and names_not("restored", run) == [path] and names_in("out") == ["a"]
   })
 }
 
@@ -1088,10 +1087,10 @@ test "each name keeps a backup that it had, or gets its first, and the report is
 
       is_right = Peers.files[alias.path] == right.bytes
       expect run.stdout.lines().any(line => line.starts_with("{alias.path}: ")) == is_right
-      expect names_not_restored(run).has(alias.path) == not is_right
+      expect names_not("restored", run).has(alias.path) == not is_right
     }
 
-    is_complete = not listed.is_empty() and names_not_restored(run).is_empty()
+    is_complete = not listed.is_empty() and names_not("restored", run).is_empty()
     expect run.exit_code == if is_complete { 0 } else { 1 }
   })
 }
@@ -1185,7 +1184,7 @@ test "a file that can't be read is left out, until --replace keeps and replaces 
     main_host().run_function(() => file_details.chmod("out/a", 0o640))
 
     refused = restore_into("out")
-    expect refused.exit_code == 1 and names_not_restored(refused) == ["a"]
+    expect refused.exit_code == 1 and names_not("restored", refused) == ["a"]
     expect refused.stderr.contains("can't be read") and refused.stderr.contains("--replace")
     expect names_in("out") == ["a"] and text_of("a") == bad_sector
 

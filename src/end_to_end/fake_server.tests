@@ -54,7 +54,7 @@ fn Vault.store_chunks(edit self, request: PeerRequest) -> FakeResponse fails err
 
   var stored = List<Text>()
   for file in multipart.read_with_files(request.header("content-type"), body).files {
-    hash = codec.hex(sha256.sha256(file.content))
+    hash = hash_of(file.content)
     expect hash == file.header.client_file_name
     @chunks[hash] = file.content
     @uploads.push(hash)

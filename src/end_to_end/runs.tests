@@ -1,7 +1,5 @@
 // Runs the real main against the fake server, on a simulated disk, network and clock. Unless a test
 // says otherwise, a backup is of the folder data, and a restore is into the folder out.
-import codec
-import sha256
 import server/scenarios {
   CommandResult, FakeResponse, Peers, main_host, peer_address, read_file_bytes, run_command,
   set_peer, start_command, wait, wait_for, write_file,
@@ -12,10 +10,12 @@ import ./fake_server { Vault, hash_of, plant }
 with scenarios
 with Peers = Vault {}
 
-pub fn with_files(files: [(Str, [u8])], story: fn()) {
+pub fn with_variables(variables: [Str], files: [(Str, [u8])], story: fn()) {
   _ = peer_address("vault")
-  scenarios.run(main.main, autostart: false, settings: ["HOME=home"], files: files, story)
+  scenarios.run(main.main, autostart: false, settings: variables, files: files, story)
 }
+
+pub fn with_files(files: [(Str, [u8])], story: fn()) { with_variables(["HOME=home"], files, story) }
 
 // Backs up these files from the folder data, and then tells the story.
 pub fn with_backup(files: [(Str, [u8])], story: fn()) {
@@ -32,24 +32,21 @@ pub fn with_four_files(story: fn()) {
 
 // ## Running the command
 
-pub fn command(options: Str = "") -> Text {
+pub fn backup_words(options: Str = "") -> Text {
   "data --server {peer_address("vault")} --chunk-size 256 {options}".trim()
 }
 
-pub fn back_up(options: Str = "") -> CommandResult { run_command(command(options)) }
-
-pub fn back_up_with_retries() -> CommandResult {
-  process = start_command(command())
-  exit_code = process.wait_for_exit(24h) else panic("the run doesn't end")
-  CommandResult { exit_code, stdout: process.stdout(), stderr: process.stderr() }
-}
+pub fn back_up(options: Str = "") -> CommandResult { run_command(backup_words(options)) }
 
 pub fn restore_words(arguments: Str) -> Text {
   "--restore {arguments} --server {peer_address("vault")} --journal restores"
 }
 
-pub fn restore_into(arguments: Str) -> CommandResult {
-  process = start_command(restore_words(arguments))
+pub fn restore_into(arguments: Str) -> CommandResult { run_patiently(restore_words(arguments)) }
+
+// Unlike `run_command`, this waits for a run that spends hours trying again.
+pub fn run_patiently(arguments: Str) -> CommandResult {
+  process = start_command(arguments)
   exit_code = process.wait_for_exit(24h) else panic("the run doesn't end")
   CommandResult { exit_code, stdout: process.stdout(), stderr: process.stderr() }
 }
@@ -64,20 +61,15 @@ pub fn is_backed_up(name: Str) -> Bool {
 
 pub fn is_restored(name: Str) -> Bool { read_file_bytes("out/{name}") == Peers.files[name] }
 
-pub fn names_left_out(run: CommandResult) -> List<Text> {
+// The paths that a run reported as not "backed up", or as not "restored".
+pub fn names_not(done: Str, run: CommandResult) -> List<Text> {
   run.stderr.lines()
-    .filter(line => line.contains(": not backed up: "))
-    .map(line => copy line.trim_prefix("chunkup: ").cut(':').0)
-}
-
-pub fn names_not_restored(run: CommandResult) -> List<Text> {
-  run.stderr.lines()
-    .filter(line => line.contains(": not restored: "))
+    .filter(line => line.contains(": not {done}: "))
     .map(line => copy line.trim_prefix("chunkup: ").cut(':').0.trim_chars("\""))
 }
 
 pub fn journal_file() -> Text {
-  "home/.local/state/chunkup/{codec.hex(sha256.sha256(peer_address("vault")))}.journal"
+  "home/.local/state/chunkup/{hash_of(peer_address("vault"))}.journal"
 }
 
 // ## Disturbing a run
