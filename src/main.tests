@@ -1,7 +1,6 @@
 // These tests run the real main against a fake server, on a simulated disk, network and clock.
 import file_details
 import io
-import sim
 import tasks
 import server/scenarios {
   Behavior, CommandResult, FakeResponse, Peers, checkpoint, main_host, peer_address, read_file,
@@ -12,10 +11,10 @@ import ./sample_data { noise }
 import ./end_to_end/fake_server {
   Vault, expect_ten_tries, has_no_repeated_upload, hash_of, shortest_gap,
 }
-import ./end_to_end/machine { make_lookup_fail, move, point_link }
+import ./end_to_end/machine { make_lookup_fail, mend_lookups, move, point_link, remove_tree }
 import ./end_to_end/runs {
-  back_up, backup_words, is_backed_up, journal_file, names_not, run_patiently, with_files,
-  with_variables,
+  back_up, backup_words, is_backed_up, journal_file, meddle_at_each_file_operation, names_not,
+  run_patiently, start_afresh, with_files, with_variables,
 }
 
 with scenarios
@@ -92,13 +91,16 @@ test "a name that can't be looked up doesn't keep the files beside it from being
 }
 
 test "a folder that's renamed while the run lists files isn't missed without a word" {
-  with_files([("data/a/b", "1")], () => {
-    operation = each(1..=80)
-    (run, rename) =
-      sim.pause_at_file_operation(operation, 1m, () => back_up(), _ => move("data/a", "data/c"))
-
-    if operation == 80 { expect rename is none }  // So no operation was left out.
-    expect run.exit_code == 1 or Peers.files.size == 1
+  with_files([], () => {
+    meddle_at_each_file_operation(
+      backup_words(),
+      prepare: () => {
+        start_afresh()
+        write_file("data/a/b", "1")
+      },
+      meddle: () => move("data/a", "data/c"),
+      check: (run, _) => { expect run.exit_code == 1 or Peers.files.size == 1 },
+    )
   })
 }
 
@@ -109,40 +111,30 @@ test "trouble with one name leaves out only what's under it, and the run says so
   is_moved = each(false, true)  // Or else it can't be looked up.
   others = tree.filter(name => not name.starts_with(troubled))
   with_files([], () => {
-    // Each run has the trouble one file operation later, until it would come after the last.
-    for operation in 1..1000 {
-      main_host().run_function(() => io.remove_tree("data"))
-      for name in tree { write_file("data/{name}", name) }
-      Peers.files.clear()
+    meddle_at_each_file_operation(
+      backup_words(),
+      prepare: () => {
+        remove_tree("data")
+        for name in tree { write_file("data/{name}", name) }
+        Peers.files.clear()
+      },
+      meddle: () => {
+        path = "data/{troubled}"
+        if is_moved { move(path, "data/moved") } else { make_lookup_fail(path) }
+      },
+      check: (run, _) => {
+        mend_lookups()
+        expect others.all(name => is_backed_up(name))
 
-      (run, trouble) = sim.pause_at_file_operation(
-        operation,
-        1m,
-        () => back_up(),
-        _ => {
-          if is_moved {
-            move("data/{troubled}", "data/moved")
-          } else {
-            make_lookup_fail("data/{troubled}")
-          }
-        },
-      )
-
-      main_host().edit_disk(disk => disk.denied.clear())
-      expect others.all(name => is_backed_up(name))
-
-      // What was moved may be saved under its new name, and also reported under its old one.
-      is_old_name_reported = is_moved and run.stderr.contains("no such file or folder")
-      if Peers.files.size == tree.size and not is_old_name_reported {
-        expect run.exit_code == 0
-      } else {
-        expect run.exit_code == 1 and run.stderr.starts_with("chunkup: {troubled}")
-      }
-
-      if trouble is none { return }
-    }
-
-    panic("a run takes fewer operations than that")
+        // What was moved may be saved under its new name, and also reported under its old one.
+        is_old_name_reported = is_moved and run.stderr.contains("no such file or folder")
+        if Peers.files.size == tree.size and not is_old_name_reported {
+          expect run.exit_code == 0
+        } else {
+          expect run.exit_code == 1 and run.stderr.starts_with("chunkup: {troubled}")
+        }
+      },
+    )
   })
 }
 
@@ -306,32 +298,33 @@ test "a file that's overwritten during its upload keeps its earlier backup" {
   })
 }
 
+fn large_chunks() -> Text { "data --server {peer_address("vault")} --chunk-size 8192" }
+
 // The versions differ only at their ends, and the server has both. So a manifest with the old start
 // and the new end needs no upload, and only the check of the file's size and time can stop it.
 test "a file that's rewritten at any point of a run is never saved half old and half new" {
   before = concat(["old", "-".repeat(200_000), "old"])
   after = concat(["new", "-".repeat(each(200_000, 150_000, 250_000)), "new"])
-  large_chunks = "data --server {peer_address("vault")} --chunk-size 8192"
-  with_files([("data/a", after)], () => {
-    expect run_command(large_chunks).exit_code == 0
-    write_file("data/a", before)
-    expect run_command(large_chunks).exit_code == 0
-
-    operation = each(1..=60)
-    (run, rewrite) = sim.pause_at_file_operation(
-      operation,
-      1m,
-      () => run_command(large_chunks),
-      _ => write_file("data/a", after),
+  with_files([], () => {
+    meddle_at_each_file_operation(
+      large_chunks(),
+      prepare: () => {
+        start_afresh()
+        for version in [after, before] {
+          write_file("data/a", version)
+          expect run_command(large_chunks()).exit_code == 0
+        }
+      },
+      meddle: () => write_file("data/a", after),
+      check: (run, _) => {
+        if run.exit_code == 0 {
+          expect Peers.files["a"] == before or Peers.files["a"] == after
+        } else {
+          expect run.exit_code == 1 and run.stderr.starts_with("chunkup: a: not backed up")
+          expect Peers.files["a"] == before
+        }
+      },
     )
-
-    if operation == 60 { expect rewrite is none }  // So no operation was left out.
-    if run.exit_code == 0 {
-      expect Peers.files["a"] == before or Peers.files["a"] == after
-    } else {
-      expect run.exit_code == 1 and run.stderr.starts_with("chunkup: a: not backed up")
-      expect Peers.files["a"] == before
-    }
   })
 }
 
@@ -347,21 +340,20 @@ fn write_keeping_time(path: Path, contents: [u8]) {
 test "a rewrite that keeps a file's size and time doesn't spoil its backup" {
   before = concat(["old", "-".repeat(200_000), "old"])
   after = concat(["new", "-".repeat(200_000), "new"])
-  large_chunks = "data --server {peer_address("vault")} --chunk-size 8192"
-  with_files([("data/a", before)], () => {
-    expect run_command(large_chunks).exit_code == 0
-
-    operation = each(1..=60)
-    (_, rewrite) = sim.pause_at_file_operation(
-      operation,
-      1m,
-      () => run_command(large_chunks),
-      _ => write_keeping_time("data/a", after),
+  with_files([], () => {
+    meddle_at_each_file_operation(
+      large_chunks(),
+      prepare: () => {
+        start_afresh()
+        write_file("data/a", before)
+        expect run_command(large_chunks()).exit_code == 0
+      },
+      meddle: () => write_keeping_time("data/a", after),
+      check: (_, _) => {
+        saved = Peers.files["a"]
+        expect saved.starts_with("old") == saved.ends_with("old")
+      },
     )
-
-    if operation == 60 { expect rewrite is none }  // So no operation was left out.
-    saved = Peers.files["a"]
-    expect saved.starts_with("old") == saved.ends_with("old")
   })
 }
 
@@ -381,30 +373,19 @@ test "however a file is written during a run, its backup is a version that it re
   for at in [each(0, 70_000), each(100_000, 199_999)] { after[at] +%= 1 }
 
   writer = each(Writer.all)
-  large_chunks = "data --server {peer_address("vault")} --chunk-size 8192"
   with_files([("data/a", before)], () => {
-    expect run_command(large_chunks).exit_code == 0
-
-    // Each run has the write one file operation later, until it would come after the last.
-    for operation in 1..1000 {
-      write_file("data/a", before)
-      (run, write) = sim.pause_at_file_operation(
-        operation,
-        1m,
-        () => run_command(large_chunks),
-        _ => writer.write("data/a", after),
-      )
-
-      is_old = Peers.files["a"] == before
-      is_new = Peers.files["a"] == after
-      expect is_old or is_new
-      if write is none {
-        expect run.exit_code == 0 and is_old
-        return
-      }
-    }
-
-    panic("a run takes fewer operations than that")
+    expect run_command(large_chunks()).exit_code == 0
+    meddle_at_each_file_operation(
+      large_chunks(),
+      prepare: () => write_file("data/a", before),
+      meddle: () => writer.write("data/a", after),
+      check: (run, write) => {
+        is_old = Peers.files["a"] == before
+        is_new = Peers.files["a"] == after
+        expect is_old or is_new
+        if write is none { expect run.exit_code == 0 and is_old }
+      },
+    )
   })
 }
 
@@ -650,46 +631,32 @@ test "whatever fails, a run that makes a request has its folder remembered, and 
 
 test "a run that exits with 2 at any point leaves the remembered folder as it was" {
   is_first_run = each(false, true)
-  with_two_folders(() => {
-    // Each run loses its folder one file operation later, until that would come after the last.
-    for operation in 1..1000 {
-      main_host().run_function(() => io.remove_tree("home"))
-      if not is_first_run { expect back_up_folder("photos").exit_code == 0 }
-
-      (run, trouble) = sim.pause_at_file_operation(
-        operation,
-        1m,
-        () => back_up_folder("videos --moved"),
-        _ => make_lookup_fail("videos"),
-      )
-
-      main_host().edit_disk(disk => disk.denied.clear())
-      expect back_up_folder("photos").exit_code == if run.exit_code == 2 { 0 } else { 2 }
-      if trouble is none { return }
-    }
-
-    panic("a run takes fewer operations than that")
-  })
+  with_two_folders(
+    () => meddle_at_each_file_operation(
+      "videos --moved --server {peer_address("vault")}",
+      prepare: () => {
+        remove_tree("home")
+        if not is_first_run { expect back_up_folder("photos").exit_code == 0 }
+      },
+      meddle: () => make_lookup_fail("videos"),
+      check: (run, _) => {
+        mend_lookups()
+        expect back_up_folder("photos").exit_code == if run.exit_code == 2 { 0 } else { 2 }
+      },
+    )
+  )
 }
 
 test "a link that's changed during a run doesn't let another folder in" {
+  (first, second): (Path, Path) = each(("photos", "videos"), ("videos", "photos"))
   with_two_folders(() => {
     expect back_up_folder("photos").exit_code == 0
-    (first, second): (Path, Path) = each(("photos", "videos"), ("videos", "photos"))
-    for operation in 1..1000 {
-      point_link("link", first)
-      (_, change) = sim.pause_at_file_operation(
-        operation,
-        1m,
-        () => back_up_folder("link"),
-        _ => point_link("link", second),
-      )
-
-      expect Peers.files["index.db"] == "one".bytes
-      if change is none { return }
-    }
-
-    panic("a run takes fewer operations than that")
+    meddle_at_each_file_operation(
+      "link --server {peer_address("vault")}",
+      prepare: () => point_link("link", first),
+      meddle: () => point_link("link", second),
+      check: (_, _) => { expect Peers.files["index.db"] == "one".bytes },
+    )
   })
 }
 

@@ -2,7 +2,6 @@
 import file_details
 import io
 import json
-import sim
 import system
 import tasks
 import server/scenarios {
@@ -16,12 +15,13 @@ import ./end_to_end/fake_server {
   was_any_asked_for,
 }
 import ./end_to_end/machine {
-  Intruder, ignore_case, kept_for_a, mode_of, modified_time, move, names_in, point_link, stats_in,
-  text_of, use_fat_disk,
+  Intruder, ignore_case, kept_for_a, mode_of, modified_time, move, names_in, point_link,
+  remove_tree, stats_in, text_of, use_fat_disk,
 }
 import ./end_to_end/runs {
-  Ending, Interruption, back_up, backup_words, is_restored, journal_file, keeping, names_not,
-  restore_into, restore_words, with_backup, with_files, with_four_files, with_variables,
+  Ending, Interruption, back_up, backup_words, is_restored, journal_file, keeping,
+  meddle_at_each_file_operation, names_not, restore_into, restore_words, with_backup, with_files,
+  with_four_files, with_variables,
 }
 
 with scenarios
@@ -852,26 +852,20 @@ test "what the user writes at any point in a restore isn't lost" {
   (meddling, has_links) = (each(Meddling.all), each(true, false))
   with_backup([("a", "one")], () => {
     main_host().edit_disk(disk => { disk.supports_links = has_links })
-
-    // Each run has the write one file operation later, until it would come after the last.
-    for operation in 1..1000 {
-      main_host().run_function(() => io.remove_tree("out"))
-      write_file("out/a", "mine")
-      (run, did_write) = sim.pause_at_file_operation(
-        operation,
-        1m,
-        () => restore_into(keeping),
-        _ => meddling.write("newer"),
-      )
-
-      left = kept_for_a() + [text_of("a")]
-      expect left.has("newer") == (did_write == true)
-      expect meddling != :take_kept_name or left.has("mine")
-      expect run.exit_code == 0 or (names_not("restored", run) == ["a"] and text_of("a") != "one")
-      if did_write is none { return }
-    }
-
-    panic("the run has more file operations than were tried")
+    meddle_at_each_file_operation(
+      restore_words(keeping),
+      prepare: () => {
+        remove_tree("out")
+        write_file("out/a", "mine")
+      },
+      meddle: () => meddling.write("newer"),
+      check: (run, did_write) => {
+        left = kept_for_a() + [text_of("a")]
+        expect left.has("newer") == (did_write == true)
+        expect meddling != :take_kept_name or left.has("mine")
+        expect run.exit_code == 0 or (names_not("restored", run) == ["a"] and text_of("a") != "one")
+      },
+    )
   })
 }
 

@@ -39,6 +39,8 @@ pub fn move(from: Str, to: Str) {
   main_host().run_function(() => io.Folder.open_to_edit(".").rename(from, to))
 }
 
+pub fn remove_tree(path: Path) { main_host().run_function(() => io.remove_tree(path)) }
+
 pub fn point_link(link: Path, target: Path) {
   main_host().run_function(() => {
     io.remove(link)
@@ -64,6 +66,8 @@ pub fn Intruder.put_at(self, path: Path) {
 pub fn make_lookup_fail(path: Str) {
   main_host().edit_disk(disk => { disk.denied = [path] })
 }
+
+pub fn mend_lookups() { main_host().edit_disk(disk => disk.denied.clear()) }
 
 pub fn use_fat_disk() {
   main_host().edit_disk(disk => {

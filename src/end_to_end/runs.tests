@@ -1,11 +1,13 @@
 // Runs the real main against the fake server, on a simulated disk, network and clock. Unless a test
 // says otherwise, a backup is of the folder data, and a restore is into the folder out.
+import sim
 import server/scenarios {
   CommandResult, FakeResponse, Peers, main_host, peer_address, read_file_bytes, run_command,
   set_peer, start_command, wait, wait_for, write_file,
 }
 import ../main
 import ./fake_server { Vault, hash_of, plant }
+import ./machine { remove_tree }
 
 with scenarios
 with Peers = Vault {}
@@ -28,6 +30,15 @@ pub fn with_backup(files: [(Str, [u8])], story: fn()) {
 
 pub fn with_four_files(story: fn()) {
   with_backup([("a.txt", "one"), ("d/b.txt", "three"), ("d/e", ""), ("dd", "four")], story)
+}
+
+// Removes the folder data, the journal and all that the server holds.
+pub fn start_afresh() {
+  remove_tree("data")
+  remove_tree("home")
+  Peers.chunks.clear()
+  Peers.manifests.clear()
+  Peers.files.clear()
 }
 
 // ## Running the command
@@ -73,6 +84,28 @@ pub fn journal_file() -> Text {
 }
 
 // ## Disturbing a run
+
+// Runs the command again and again, and calls `meddle` one file operation later each time, until
+// that would come after the last. `prepare` comes before each run. `check` gets the run and what
+// `meddle` returned, which is none for the final run, as that isn't disturbed.
+pub fn meddle_at_each_file_operation<T: Owned>(
+  arguments: Str,
+  prepare: fn(),
+  meddle: concurrent fn() -> T,
+  check: fn(CommandResult, T?),
+) {
+  var operation = 1
+  loop {
+    prepare()
+    (run, meddled) =
+      sim.pause_at_file_operation(operation, 1m, () => run_command(arguments), _ => meddle())
+    check(run, meddled)
+    if meddled is none { break }
+    operation += 1
+  }
+
+  expect operation > 1
+}
 
 // What becomes of a file in a restore.
 pub table Ending  | is_right: Bool | is_stuck: Bool {
