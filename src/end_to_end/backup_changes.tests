@@ -7,7 +7,7 @@ import server/scenarios {
 }
 import ../sample_data { noise }
 import ./fake_server { Vault }
-import ./machine { make_lookup_fail, mend_lookups, move, remove_tree }
+import ./machine { make_lookup_fail, mend_lookups, move, remove_tree, save_anew }
 import ./runs {
   back_up, backup_words, is_backed_up, meddle_at_each_file_operation, start_afresh, with_files,
 }
@@ -144,7 +144,7 @@ fn Writer.write(self, path: Path, contents: [u8]) {
   match self {
     :in_place => main_host().run_function(() => io.open_to_write(path).write_at(0, contents))
     :keeping_time => write_keeping_time(path, contents)
-    :by_rename => main_host().run_function(() => io.save(path, contents))
+    :by_rename => save_anew(path, contents)
   }
 }
 

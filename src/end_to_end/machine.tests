@@ -39,6 +39,11 @@ pub fn move(from: Str, to: Str) {
   main_host().run_function(() => io.Folder.open_to_edit(".").rename(from, to))
 }
 
+// Puts a new file in the place of the old one, as an editor does.
+pub fn save_anew(path: Path, contents: [u8]) {
+  main_host().run_function(() => io.save(path, contents))
+}
+
 pub fn remove_tree(path: Path) { main_host().run_function(() => io.remove_tree(path)) }
 
 pub fn point_link(link: Path, target: Path) {
