@@ -2,8 +2,6 @@
 // chunkup --restore FOLDER --server URL
 //
 // Reads the settings, opens the journal and connects a backup or a restore to the real server.
-part restore_command
-
 import cli
 import error
 import io
@@ -139,6 +137,29 @@ fn run_backup(options: Options, source: Path) -> Report {
 
   wait_for_turn(options.rate)
   with BackupApi = take server { backup.run(folder, path, options.chunk_size, journal) }
+}
+
+fn run_restore(options: Options, destination: Path) -> Report {
+  server = configured_server(options)
+
+  // It's held for its lock, which keeps two runs from adding up to more than the server's rate.
+  journal = open_journal(journal_folder(options), options.server.text())
+
+  // A folder that's already there may be open to others, which is up to the user.
+  if not io.exists(destination) { io.make_private_folders(destination) }
+  folder = io.Folder.open_to_edit(destination)
+
+  request = restore.Request {
+    address: address_id(options.server.text()),
+    journal: journal.stat(),
+    only: options.only.map(path => copy path.trim_suffix("/")),
+    may_replace: options.replace,
+    keeps_old: options.keep_old,
+    average: options.chunk_size,
+  }
+
+  wait_for_turn(options.rate)
+  with RestoreApi = take server { restore.run(folder, request) }
 }
 
 // Fails only if the run can't begin.
