@@ -29,12 +29,18 @@ pub unique type Judge {
   restored: Map<(Int, Int), List<Text>> = Map(),  // The paths, by their file's device and inode.
 }
 
-pub fn Judge.new(asked_for: [Text], may_replace: Bool, keeper: Keeper?, journal: io.Stat) -> Judge {
-  Judge { may_replace, keeper, journal, spellings: Spellings.of(asked_for) }
+pub fn Judge.new(
+  take spellings: Spellings,
+  may_replace: Bool,
+  keeper: Keeper?,
+  journal: io.Stat,
+) -> Judge {
+  Judge { may_replace, keeper, journal, spellings }
 }
 
 // Fails if the disk or the server doesn't give what it takes to decide.
 pub fn Judge.examine(self, folder: io.Folder, listed: Manifest) -> Verdict {
+  // Only --replace makes a file replaceable.
   claim if succeeds and result is :replaceable(_) { @may_replace }
 
   path = listed.path

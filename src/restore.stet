@@ -11,7 +11,7 @@ import ./keeper { Keeper, NotKept }
 import ./manifest { Flaw, Hash, Manifest }
 import ./report { Report, Totals }
 import ./retry { GaveUp }
-import ./spellings
+import ./spellings { Spellings }
 import ./work_folder
 
 pub data Request {
@@ -82,7 +82,7 @@ pub fn run(folder: io.Folder, request: Request) -> Report {
   }
 
   keeper = if request.keeps_old { Keeper.new(paths) } else { none }
-  asked_for = paths.filter(path => request.includes(path))
+  asked_for = Spellings.of(paths.filter(path => request.includes(path)))
   judge = Judge.new(asked_for, request.may_replace, keeper, request.journal)
   var restorer = Restorer { request, client: Downloader.new(), keeper, judge }
   for at, path in paths {
