@@ -2,10 +2,10 @@
 //
 // A file's work folder is hidden beside it, so that the two are on the same disk. It can hold:
 //
-//   ADDRESS-DEPTH-VERSION.N  A draft. ADDRESS is the hash of the server's address, DEPTH is how many
-//                            folders lie between the restore's folder and the file, and VERSION is
-//                            the hash of the manifest. N starts at 1, and a draft that gives a read
-//                            error is followed by one with the next number.
+//   ADDRESS-DEPTH-VERSION.N  A draft. ADDRESS and VERSION are the hashes of the server's address
+//                            and of the manifest. DEPTH is how many folders lie between the
+//                            restore's folder and the file. N starts at 1, and a draft that gives a
+//                            read error is followed by one with the next number.
 //   ADDRESS-VERSION          An earlier release's draft, which doesn't say whose folder it's for.
 //   DRAFT.finished           A whole draft that's about to replace a file, and may already have its
 //                            permissions. Once the keeper has swapped the two, it's the old file.
